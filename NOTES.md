@@ -1,0 +1,18 @@
+# Notes
+
+## Open questions
+- **What is an unresolved cell?** SPEC.md doesn't say. Here it's a cell whose number is past the
+  last tile of the last set. It's reported, and it doesn't stop a build or a rebase.
+- **May levels have different tile sets?** Here a game has one numbering, so levels that are rebased
+  or reported on together must have the same sets. A level that missed an earlier rebase is refused.
+- **How does a designer point at a tile?** Here by a name that's unique across all the sets, since
+  positions shift from one line of a change list to the next.
+
+## Rules that must always hold
+1. After a rebase, every cell shows the same picture, the same way round, in the same place. Where I
+   replaced a tile, its flips and the replacement's flips are combined correctly.
+2. A tile that's still in use is never removed unless I name a replacement.
+3. A cell that names no tile never starts to show one, and I'm told where it is.
+4. Each layer is stored in the smaller of the two forms, and reads back exactly as it was.
+5. A tile is reported as unused only if no cell of my levels shows it, and every such tile is.
+6. I get all of my updated levels or none of them, and my input files are never changed.
