@@ -1,0 +1,24 @@
+// What the three text formats share: lines of words, with comments from `#` to the end of a line.
+
+import ./tiles { Name }
+
+// Something that's wrong in a text file. Lines are numbered from 1.
+pub data Mistake { line: Int, message: Text }
+
+pub type Line { pub readonly number: Int, pub readonly words: List<Str> }
+
+// Calls `handle` with each line that has any words.
+pub fn each_line<E>(text: Str, handle: fn(Line) fails E) {
+  for index, line in text.trim_prefix("\u{feff}").lines() {
+    words = line.cut('#').0.words().list()
+    if not words.is_empty() { handle(Line { number: index + 1, words }) }
+  }
+}
+
+pub fn Line.mistake(self, message: Str) -> Mistake { Mistake { line: @number, message } }
+
+pub fn Line.name(self, word: Str) -> Name {
+  Name.of(word) else fail @mistake(
+    "`{word}` isn't a name: use letters, digits, `_`, `-` and `.`, and start with a letter or `_`"
+  )
+}
