@@ -21,6 +21,12 @@ pub fn Grid.area(self) -> Int {
   Int(@width) * @height
 }
 
+pub fn Grid.position(self, x: Int, y: Int) -> u32 {
+  require 0 <= x < @width, 0 <= y < @height
+
+  u32(y * @width + x)
+}
+
 // Returns the column and the row of a position, counted from 0 at the top left.
 pub fn Grid.coordinates(self, position: u32) -> (Int, Int) {
   (Int(position % @width), Int(position / @width))

@@ -1,5 +1,6 @@
 // What the three text formats share: lines of words, with comments from `#` to the end of a line.
 
+import ./orientation { Orientation, Turn, upright }
 import ./tiles { Name }
 
 // Something that's wrong in a text file. Lines are numbered from 1.
@@ -21,4 +22,18 @@ pub fn Line.name(self, word: Str) -> Name {
   Name.of(word) else fail @mistake(
     "`{word}` isn't a name: use letters, digits, `_`, `-` and `.`, and start with a letter or `_`"
   )
+}
+
+// Splits a word such as `ramp:h:r90` into its tile and its turns, which are done from left to
+// right.
+pub fn Line.split_turns(self, word: Str) -> (Str, Orientation) {
+  (tile, some(turn_names)) = word.cut(':') else return (word, upright)
+  var orientation = upright
+  for name in turn_names.split(':') {
+    turn = Turn.from_name(name)
+      else fail @mistake("`{word}` has an unknown flip: use h, v, d, r90, r180 or r270")
+    orientation = orientation.then(turn.orientation)
+  }
+
+  (tile, orientation)
 }
