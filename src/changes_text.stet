@@ -1,0 +1,75 @@
+// A designer's list of changes, one on each line. README.md gives their forms.
+
+import ./edits { Change, Editor, Place, Removal, Replacement, Side }
+import ./lines { Line, Mistake, each_line }
+import ./tiles { Catalog, Name }
+
+// What a list of changes comes to: the new sets, and the tiles that were removed on the way.
+pub data Outcome { catalog: Catalog, removals: List<Removal> }
+
+// Makes the changes in order. Each one sees the sets as the earlier ones left them.
+pub fn apply(text: Str, catalog: Catalog) -> Outcome {
+  var editor = Editor(catalog), last_line = 1
+  each_line(text, line => {
+    last_line = line.number
+    change = parse_change(line)
+    editor.apply(change, line.number) catch problem { fail line.mistake(problem.message()) }
+  })
+
+  new_catalog = Catalog(editor.sets) catch problem {
+    fail Mistake { line: last_line, message: problem.message() }
+  }
+
+  Outcome { catalog: new_catalog, removals: editor.removals }
+}
+
+fn parse_change(line: Line) -> Change {
+  match line.words {
+    ["add", _, _, _, ..] => :add(tiles_before_place(line), parse_place(line))
+    ["move", _, _, _, ..] => :move(tiles_before_place(line), parse_place(line))
+    ["remove", _, ..] => :remove(parse_names(line, line.words[1..]))
+    ["replace", tile, "with", other] => :replace(line.name(tile), parse_replacement(line, other))
+    ["add-set", set] => :add_set(line.name(set))
+    ["move-set", set, side, other] => {
+      :move_set(line.name(set), parse_side(line, side), line.name(other))
+    }
+    ["merge", from, "into", into] => :merge(line.name(from), line.name(into))
+    ["remove-set", set] => :remove_set(line.name(set))
+    else => fail wrong_form(line)
+  }
+}
+
+fn wrong_form(line: Line) -> Mistake { line.mistake("expected {form_of(line.words[0])}") }
+
+table form_of(first_word: Str) -> Str {
+  "add"        => "`add TILE... to SET` or `add TILE... before|after TILE`"
+  "move"       => "`move TILE... to SET` or `move TILE... before|after TILE`"
+  "remove"     => "`remove TILE...`"
+  "replace"    => "`replace TILE with OTHER`, `replace TILE with OTHER:FLIP` or `replace TILE with .`"
+  "add-set"    => "`add-set SET`"
+  "move-set"   => "`move-set SET before|after SET`"
+  "merge"      => "`merge SET into SET`"
+  "remove-set" => "`remove-set SET`"
+  else         => "add, move, remove, replace, add-set, move-set, merge or remove-set"
+}
+
+fn parse_names(line: Line, words: [Str]) -> List<Name> { words.map(word => line.name(word)) }
+
+fn tiles_before_place(line: Line) -> List<Name> {
+  parse_names(line, line.words[1..line.words.size - 2])
+}
+
+// A place is always the last two words, so a tile can be named `to` or `before`.
+fn parse_place(line: Line) -> Place {
+  keyword = line.words[line.words.size - 2]
+  name = line.name(line.words[line.words.size - 1])
+  if keyword == "to" { :end_of(name) } else { :beside(parse_side(line, keyword), name) }
+}
+
+fn parse_side(line: Line, word: Str) -> Side { Side.from_name(word) else fail wrong_form(line) }
+
+fn parse_replacement(line: Line, word: Str) -> Replacement {
+  if word == "." { return :empty }
+  (tile, orientation) = line.split_turns(word)
+  :tile(line.name(tile), orientation)
+}
