@@ -5,6 +5,7 @@ import io
 import ./level { Level }
 import ./level_file
 import ./lines { Mistake }
+import ./report { NamedLevel }
 import ./tiles { Catalog }
 
 pub table Reason | exit_code: u8 {
@@ -33,16 +34,32 @@ pub fn parse_text<T: Owned>(file: cli.File, parse: fn(Str) -> T fails Mistake) -
   }
 }
 
-pub fn load_level(file: cli.File) -> Level {
+fn load_level(file: cli.File) -> NamedLevel {
   contents = read(file)
-  level_file.decode(contents) catch damage { fail refusal("{file.text()}: {damage.message}") }
+  level = level_file.decode(contents) catch damage {
+    fail refusal("{file.text()}: {damage.message}")
+  }
+
+  NamedLevel { name: file.text(), level }
 }
 
-// Returns the catalog of a level that was loaded from `file`.
-pub fn catalog_of(level: Level, file: cli.File) -> Catalog {
-  Catalog(level.sets) catch problem {
-    fail refusal("{file.text()}: this level file is damaged: {problem.message()}")
+// Levels that all have the catalog's sets.
+pub data Game { catalog: Catalog, levels: List<NamedLevel> }
+
+pub fn load_game(level_files: [cli.File]) -> Game {
+  require not level_files.is_empty()
+
+  levels = level_files.map(file => load_level(file))
+  first = levels[0]
+  catalog = Catalog(first.level.sets) catch problem {
+    fail refusal("{first.name}: this level file is damaged: {problem.message()}")
   }
+
+  if levels.first_where(named => named.level.sets != catalog.sets) is some(other) {
+    fail refusal("{other.name}: its tile sets aren't the same as those of {first.name}")
+  }
+
+  Game { catalog, levels }
 }
 
 // Saves a level whole or not at all, unless that would overwrite one of its sources.

@@ -4,14 +4,17 @@ import cli
 import io
 import ./files
 import ./layers_text
-import ./level_file
+import ./report { NamedLevel }
 import ./sets_text
 
 // Stores layered tile maps in binary, and renumbers their cells when the tile sets change.
 type Command =
-  | build(Build)           // make a level file from the text of its tile sets and its layers
-  | show(Show)             // print a level's layers as text
-  | sets(level: cli.File)  // print a level's tile sets as text
+  | build(Build)                // make a level file from the text of its tile sets and its layers
+  | show(Show)                  // print a level's layers as text
+  | sets(level: cli.File)       // print a level's tile sets as text
+  | report(levels: LevelFiles)  // list the levels' unused tiles and unresolved cells
+
+type LevelFiles = List<cli.File> where it.size > 0
 
 data Build {
   sets: cli.File,
@@ -32,27 +35,29 @@ fn build(options: Build) {
   catalog = files.parse_text(options.sets, text => sets_text.parse(text))
   level = files.parse_text(options.layers, text => layers_text.parse(text, catalog))
   files.save_level(level, options.out, [options.sets, options.layers])
-  for layer in level.layers {
-    form = level_file.smaller_form(layer, level.grid)
-    files.print("layer {layer.name}: {form}, {form.size(layer, level.grid)} bytes\n")
-  }
+  named = NamedLevel { name: options.out.text(), level }
+  files.print(report.storage(named))
+  files.print(report.unresolved_cells([named], catalog))
 }
 
 fn show(options: Show) {
-  level = files.load_level(options.level)
-  catalog = files.catalog_of(level, options.level)
-  files.print(layers_text.format(level, catalog, if options.numbers { :numbers } else { :names }))
+  game = files.load_game([options.level])
+  notation: layers_text.Notation = if options.numbers { :numbers } else { :names }
+  files.print(layers_text.format(game.levels[0].level, game.catalog, notation))
 }
 
-fn show_sets(file: cli.File) {
-  files.print(sets_text.format(files.catalog_of(files.load_level(file), file)))
+fn print_report(game: files.Game) {
+  for named in game.levels { files.print(report.storage(named)) }
+  files.print(report.unused_tiles(game.levels, game.catalog))
+  files.print(report.unresolved_cells(game.levels, game.catalog))
 }
 
 fn run(command: Command) {
   match command {
     :build(options) => build(options)
     :show(options) => show(options)
-    :sets(level) => show_sets(level)
+    :sets(level) => files.print(sets_text.format(files.load_game([level]).catalog))
+    :report(levels) => print_report(files.load_game(levels))
   }
 }
 

@@ -18,10 +18,15 @@ const cave_source = """
 fn with_cave(scene: fn()) {
   sources: [(Str, [u8])] = [("sets.txt", sets_source), ("cave.txt", cave_source)]
   scenarios.run(main, autostart: false, files: sources, () => {
-    expect run_command("build sets.txt cave.txt -o cave.lvl")
-      == CommandResult { stdout: "layer ground: dense, 24 bytes\nlayer props: sparse, 12 bytes\n" }
+    expect run_command("build sets.txt cave.txt -o cave.lvl").exit_code == 0
     scene()
   })
+}
+
+// Builds yard.lvl, which has a chest and a cell that names no tile.
+fn build_yard() -> CommandResult {
+  write_file("yard.txt", "size 40 30\nlayer props\nat 7 20 chest:v 7:h")
+  run_command("build sets.txt yard.txt -o yard.lvl")
 }
 
 fn stopped(exit_code: u8, message: Str) -> CommandResult {
@@ -82,5 +87,45 @@ test "whatever fails, build leaves the old level or the new one" with scenarios 
   with_cave(() => {
     write_file("cave.txt", "size 1 1")
     check_all_or_nothing("build sets.txt cave.txt -o cave.lvl")
+  })
+}
+
+test "build says how each layer is stored, and which cells name no tile" with scenarios {
+  with_cave(
+    () => expect build_yard() == CommandResult {
+      stdout: """
+        yard.lvl: layer props is sparse, 20 bytes
+        unresolved cells: 1
+          yard.lvl, layer props, at 8 20: no tile has number 7
+
+        """,
+    }
+  )
+}
+
+test "a tile is unused only if none of the levels has it" with scenarios {
+  with_cave(() => {
+    _ = build_yard()
+    expect run_command("report cave.lvl").stdout == """
+      cave.lvl: layer ground is dense, 24 bytes
+      cave.lvl: layer props is sparse, 12 bytes
+      unused tiles: 1
+        props: chest
+      unresolved cells: 0
+
+      """
+    expect run_command("report yard.lvl").stdout
+      .contains("unused tiles: 5\n  terrain: grass ramp_up ramp_down lava\n  props: torch\n")
+    expect run_command("report cave.lvl yard.lvl").stdout
+      .contains("unused tiles: 0\nunresolved cells: 1\n")
+  })
+}
+
+test "levels with different sets aren't mixed" with scenarios {
+  with_cave(() => {
+    write_file("sets.txt", "terrain: grass ramp_up ramp_down lava\nprops: chest torch")
+    _ = build_yard()
+    expect run_command("report cave.lvl yard.lvl")
+      == stopped(1, "yard.lvl: its tile sets aren't the same as those of cave.lvl")
   })
 }

@@ -1,0 +1,75 @@
+// What a designer is told about levels that share a catalog.
+
+import ./cell { number_of }
+import ./level { Layer, Level, Placed }
+import ./level_file
+import ./tiles { Catalog }
+
+// A level, and the name of its file as the user should see it.
+pub data NamedLevel { name: Text, level: Level }
+
+// Returns a line for each layer, with the form that it's stored in.
+pub fn storage(named: NamedLevel) -> Text {
+  var text = ""
+  for layer in named.level.layers {
+    form = level_file.smaller_form(layer, named.level.grid)
+    size = form.size(layer, named.level.grid)
+    text.add("{named.name}: layer {layer.name} is {form}, {size} bytes\n")
+  }
+
+  text
+}
+
+// Returns whether any cell shows each of the catalog's tiles, in the order of their numbers.
+fn find_used(levels: [NamedLevel], catalog: Catalog) -> List<Bool> {
+  var is_used = List.filled(catalog.names.size, false)
+  for named in levels {
+    for layer in named.level.layers { mark_used(edit is_used, layer.cells) }
+  }
+
+  is_used
+}
+
+fn mark_used(edit is_used: [Bool], cells: [Placed]) {
+  for placed in cells {
+    number = number_of(placed.cell)
+    if 1 <= number <= is_used.size { is_used[number - 1] = true }
+  }
+}
+
+pub fn unused_tiles(levels: [NamedLevel], catalog: Catalog) -> Text {
+  is_used = find_used(levels, catalog)
+  var text = "unused tiles: {is_used.count(used => not used)}\n", index = 0
+  for set in catalog.sets {
+    var names = ""
+    for tile in set.tiles {
+      if not is_used[index] { names.add(" {tile}") }
+      index += 1
+    }
+
+    if not names.is_empty() { text.add("  {set.name}:{names}\n") }
+  }
+
+  text
+}
+
+pub fn unresolved_cells(levels: [NamedLevel], catalog: Catalog) -> Text {
+  var lines = "", count = 0
+  for named in levels {
+    for layer in named.level.layers {
+      for placed in layer.cells {
+        number = number_of(placed.cell)
+        if number <= catalog.names.size { continue }
+        lines.add("  {location(named, layer, placed)}: no tile has number {number}\n")
+        count += 1
+      }
+    }
+  }
+
+  "unresolved cells: {count}\n{lines}"
+}
+
+fn location(named: NamedLevel, layer: Layer, placed: Placed) -> Text {
+  (x, y) = named.level.grid.coordinates(placed.position)
+  "{named.name}, layer {layer.name}, at {x} {y}"
+}
