@@ -1,7 +1,10 @@
 // Reads and writes the user's files, and says which file a failure is about.
 
 import cli
+import error
+import file_trees
 import io
+import system
 import ./level { Level }
 import ./level_file
 import ./lines { Mistake }
@@ -76,6 +79,39 @@ pub fn save_level(level: Level, out: cli.File, sources: [cli.File]) {
     fail Failure { reason: :write_failed, message: "{out.text()}: {e.reason}" }
   }
 }
+
+// Saves the levels in a new folder, which appears with all of them or not at all. Each file is
+// named by the last part of its level's name.
+pub fn save_levels(levels: [NamedLevel], folder: cli.File) {
+  options = system.TreeOptions {
+    max_total_bytes: Size.largest(),
+    mode: 0o666,
+    allow_empty_target: true,
+  }
+
+  file_trees.save_tree_with(folder.path(), options, (edit tree) => {
+    for named in levels {
+      tree.add_file(file_name(named.name), fill: add => add(level_file.encode(named.level)))
+    }
+  }) catch e {
+    fail Failure { reason: :write_failed, message: "{folder.text()}: {why_not_saved(e)}" }
+  }
+}
+
+fn why_not_saved(e: error.Error) -> Text {
+  if e.code == "exists" {
+    "it already exists, and --out needs a new or empty folder"
+  } else {
+    "{e}"
+  }
+}
+
+// Returns the path that a level will have in the folder that `save_levels` makes.
+pub fn name_in(folder: cli.File, level_name: Str) -> Text {
+  "{folder.text().trim_suffix("/")}/{file_name(level_name)}"
+}
+
+fn file_name(path: Str) -> Str { path.cut_last('/').1 else path }
 
 pub fn print(text: Str) {
   io.with_stdout(add => add(text)) catch e {

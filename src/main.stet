@@ -2,14 +2,17 @@
 
 import cli
 import io
-import ./files
+import ./changes_text
+import ./files { Failure, Game }
 import ./layers_text
+import ./renumbering { Renumbering }
 import ./report { NamedLevel }
 import ./sets_text
 
 // Stores layered tile maps in binary, and renumbers their cells when the tile sets change.
 type Command =
   | build(Build)                // make a level file from the text of its tile sets and its layers
+  | rebase(Rebase)              // apply a list of tile changes, and write the updated levels
   | show(Show)                  // print a level's layers as text
   | sets(level: cli.File)       // print a level's tile sets as text
   | report(levels: LevelFiles)  // list the levels' unused tiles and unresolved cells
@@ -22,6 +25,12 @@ data Build {
   out: cli.File,  // the level file to write
 }
 
+data Rebase {
+  changes: cli.File,
+  levels: LevelFiles,
+  out: cli.File,  // the new folder for the updated levels
+}
+
 data Show {
   level: cli.File,
   numbers: Bool,  // print packed numbers in place of names
@@ -29,6 +38,11 @@ data Show {
 
 Command is cli.Cli
 Build is cli.Cli { sets as "SETS", layers as "LAYERS", out as "-o --out FILE" }
+
+Rebase is cli.Cli {
+  changes as "CHANGES", levels as "LEVEL", out as "-o --out FOLDER"
+}
+
 Show is cli.Cli { level as "LEVEL" }
 
 fn build(options: Build) {
@@ -40,13 +54,51 @@ fn build(options: Build) {
   files.print(report.unresolved_cells([named], catalog))
 }
 
+fn rebase(options: Rebase) {
+  new_names = options.levels.map(file => files.name_in(options.out, file.text()))
+  require_distinct(new_names)
+
+  game = files.load_game(options.levels)
+  outcome = files.parse_text(options.changes, text => changes_text.apply(text, game.catalog))
+  renumbering = Renumbering(game.catalog, outcome.catalog, outcome.removals)
+
+  // Every level is tried, so that the designer hears of all the obstacles at once.
+  var levels = List<NamedLevel>(), obstacles = List<Text>()
+  for index, named in game.levels {
+    level = renumbering.rewrite_level(named.level) catch _ {
+      obstacles.append(report.obstacles(named, renumbering, options.changes.text()))
+      continue
+    }
+
+    levels.push(NamedLevel { name: new_names[index], level })
+  }
+
+  if levels.size < game.levels.size {
+    fail files.refusal("{obstacles.join("\n")}\nNo level was written.")
+  }
+
+  files.save_levels(levels, options.out)
+  print_report(Game { catalog: outcome.catalog, levels })
+}
+
+fn require_distinct(paths: [Text]) {
+  var seen = Set<Text>()
+  for path in paths {
+    if seen.has(path) {
+      fail Failure { reason: :usage, message: "{path}: two of the levels would get this name" }
+    }
+
+    seen.add(path)
+  }
+}
+
 fn show(options: Show) {
   game = files.load_game([options.level])
   notation: layers_text.Notation = if options.numbers { :numbers } else { :names }
   files.print(layers_text.format(game.levels[0].level, game.catalog, notation))
 }
 
-fn print_report(game: files.Game) {
+fn print_report(game: Game) {
   for named in game.levels { files.print(report.storage(named)) }
   files.print(report.unused_tiles(game.levels, game.catalog))
   files.print(report.unresolved_cells(game.levels, game.catalog))
@@ -55,6 +107,7 @@ fn print_report(game: files.Game) {
 fn run(command: Command) {
   match command {
     :build(options) => build(options)
+    :rebase(options) => rebase(options)
     :show(options) => show(options)
     :sets(level) => files.print(sets_text.format(files.load_game([level]).catalog))
     :report(levels) => print_report(files.load_game(levels))

@@ -3,6 +3,7 @@
 import ./cell { number_of }
 import ./level { Layer, Level, Placed }
 import ./level_file
+import ./renumbering { Obstacle, Renumbering }
 import ./tiles { Catalog }
 
 // A level, and the name of its file as the user should see it.
@@ -67,6 +68,33 @@ pub fn unresolved_cells(levels: [NamedLevel], catalog: Catalog) -> Text {
   }
 
   "unresolved cells: {count}\n{lines}"
+}
+
+// The cells of one level that have the same obstacle.
+type Blocked { first_location: Text, count: Int = 0 }
+
+// Returns a line for each reason that a level can't be rewritten.
+pub fn obstacles(named: NamedLevel, renumbering: Renumbering, changes_name: Str) -> List<Text> {
+  var found = Map<Obstacle, Blocked>()
+  for layer in named.level.layers {
+    for placed in layer.cells {
+      _ = renumbering.rewrite_cell(placed.cell) catch obstacle {
+        edit blocked = found.get_or_insert_by(obstacle, () => Blocked {
+          first_location: location(named, layer, placed),
+        })
+
+        blocked.count += 1
+      }
+    }
+  }
+
+  found.map((obstacle, blocked) => {
+    cells = "{blocked.count.with_noun("cell", "cells")}, starting in {blocked.first_location}"
+    match obstacle {
+      :removed(line, tile) => "{changes_name}:{line}: {tile} needs a replacement, for {cells}"
+      :number_too_large => "{changes_name}: no number is left for the unresolved tile of {cells}"
+    }
+  })
 }
 
 fn location(named: NamedLevel, layer: Layer, placed: Placed) -> Text {
