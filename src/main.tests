@@ -3,6 +3,7 @@ import server/scenarios {
   CommandResult, check_all_or_nothing, check_concurrent, read_file, read_file_bytes, run_command,
   write_file,
 }
+import ./model { Flip, Model, Step, Tile }
 
 const sets_source = "terrain: grass ramp_up ramp_down lava\nprops: torch chest\n"
 
@@ -222,5 +223,44 @@ test "two rebases into one folder don't mix their levels" with scenarios {
       "rebase others.txt cave.lvl yard.lvl -o new",
       busy: ["in progress"],
     )
+  })
+}
+
+// Returns the packed numbers of a level that has one row.
+fn packed_row(file: Str, width: Int) -> List<Int> {
+  var row = List.filled(width, 0)
+  for line in run_command("show --numbers {file}").stdout.lines() {
+    numbers = line.words().filter_map(word => word.to_int())
+    if line.starts_with("row ") { row = numbers }
+    if line.starts_with("at ") { row[numbers[0]] = numbers[2] }
+  }
+
+  row
+}
+
+test "a rebase agrees with a model that redraws every cell" (
+  cells: List<(Tile, Flip?, Flip?)>,
+  steps: List<Step>,
+) with scenarios {
+  var model = Model {}, row = model.add_cell(:a, none, none)
+  for (tile, first, second) in cells { row.add(" {model.add_cell(tile, first, second)}") }
+  old_sets = model.sets_text()
+  level = "size {model.cells.size} 1\nlayer l\nrow {row}"
+  var change_list = ""
+  for step in steps {
+    if model.take_step(step) is some(line) { change_list.add("{line}\n") }
+  }
+
+  sources: [(Str, [u8])] = [("sets", old_sets), ("level", level), ("changes", change_list)]
+  scenarios.run(main, autostart: false, files: sources, () => {
+    expect run_command("build sets level -o l.lvl").exit_code == 0
+    rebased = run_command("rebase changes l.lvl -o new")
+    if model.cells.has(:lost) {
+      expect rebased.exit_code == 1 and rebased.stderr.contains("needs a replacement")
+      expect read_file_bytes("new/l.lvl") is none
+    } else {
+      expect rebased.stdout.ends_with("{model.unused_report()}unresolved cells: 0\n")
+      expect packed_row("new/l.lvl", model.cells.size).map(cell => model.draw(cell)) == model.cells
+    }
   })
 }
