@@ -1,0 +1,37 @@
+#!/bin/sh
+# Runs README.md's example with the built program, $PROGRAM, on a real disk.
+set -eu
+umask 022
+cp -R "$(dirname "$0")/../demo" demo
+
+"$PROGRAM" build demo/sets.txt demo/hill.txt -o hill.lvl > /dev/null
+"$PROGRAM" build demo/sets.txt demo/cave.txt -o cave.lvl > /dev/null
+"$PROGRAM" rebase demo/changes.txt hill.lvl cave.lvl -o updated > report
+diff - report <<'END'
+updated/hill.lvl: layer ground is dense, 72 bytes
+updated/hill.lvl: layer props is sparse, 12 bytes
+updated/cave.lvl: layer ground is dense, 48 bytes
+updated/cave.lvl: layer props is sparse, 20 bytes
+unused tiles: 3
+  terrain: sand snow pool
+unresolved cells: 1
+  updated/cave.lvl, layer props, at 3 1: no tile has number 14
+END
+"$PROGRAM" show updated/cave.lvl | grep -qF 'row dirt ramp_up:r180 ramp_up:v dirt'
+ls -l updated/cave.lvl | grep -q '^-rw-r--r--'
+
+# A refused rebase leaves nothing behind.
+echo 'remove lava' > unsafe.txt
+before=$(ls -A)
+code=0
+"$PROGRAM" rebase unsafe.txt hill.lvl cave.lvl -o refused 2> /dev/null || code=$?
+[ "$code" = 1 ]
+[ "$(ls -A)" = "$before" ]
+
+# An empty folder is filled, and a full one is left alone.
+mkdir empty
+"$PROGRAM" rebase demo/changes.txt cave.lvl -o empty > /dev/null
+cmp empty/cave.lvl updated/cave.lvl
+code=0
+"$PROGRAM" rebase demo/changes.txt cave.lvl -o . 2> /dev/null || code=$?
+[ "$code" = 3 ]
