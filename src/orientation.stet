@@ -46,6 +46,15 @@ pub spec fn Orientation.moves(self, point: Point) -> Point {
   Point { x: if @horizontal { -x } else { x }, y: if @vertical { -y } else { y } }
 }
 
+// Which point of a picture ends up at `point`.
+pub spec fn Orientation.source_of(self, point: Point) -> Point {
+  claim @moves(result) == point
+
+  x = if @horizontal { -point.x } else { point.x }
+  y = if @vertical { -point.y } else { point.y }
+  if @diagonal { Point { x: y, y: x } } else { Point { x, y } }
+}
+
 // Each word does what its name says.
 pub proof fn turns_match_their_names(point: Point) {
   claim upright.moves(point) == point

@@ -1,10 +1,11 @@
 // Rewrites cells from one catalog's numbers to another's. Tiles are matched by name, so adding,
 // moving and merging need no rules here. Only removals do.
 
-import ./cell { Cell, Number, empty, number_of, orientation_of, pack }
+import ./cell { Cell, Number, empty, max_number, number_of, orientation_of, pack }
 import ./edits { Removal }
 import ./level { Layer, Level, Placed }
-import ./orientation { Orientation, upright }
+import ./orientation { Orientation, Point, upright }
+import ./sight { Sight, cell_at, seen, wanted }
 import ./tiles { Catalog, Name }
 
 // Why a cell can't be rewritten.
@@ -16,8 +17,19 @@ type Fate<Tile> = tile(Tile, Orientation) | empty | removed(line: Int, tile: Nam
 pub type Renumbering {
   pub readonly before: Catalog,
   pub readonly after: Catalog,
+  pub readonly removals: List<Removal>,
   fates: List<Fate<Number>>,  // One for each of `before.names`.
 }
+  claim @fates.size == @before.names.size
+  claim every fate in @fates {
+    if fate is :tile(number, _) { 1 <= number <= @after.names.size }
+  }
+  claim every index in 0..@fates.size {
+    every point: Point {
+      numbered_sight(@fates[index], @after, point)
+        == wanted(:picture(@before.names[index], point), @removals)
+    }
+  }
 
 // Every tile of `before` has to be in `after`, or among the removals, and so does each replacement.
 pub fn Renumbering.new(
@@ -25,17 +37,28 @@ pub fn Renumbering.new(
   take after: Catalog,
   removals: [Removal],
 ) -> Renumbering {
+  claim identical(result.before, old before) and identical(result.after, old after)
+  claim result.removals == removals
+
   removed = fates_of_removed_tiles(removals)
   var fates = List<Fate<Number>>()
   for name in before.names { fates.push(numbered(fate_of(name, removed), after)) }
-  Renumbering { before, after, fates }
+  Renumbering { before, after, removals, fates }
 }
 
 // Works backward from the last removal, so that each replacement's own fate is already known. That
 // also keeps a removed tile apart from a later one that's given the same name.
 fn fates_of_removed_tiles(removals: [Removal]) -> Map<Text, Fate<Name>> {
+  claim every name: Name, point: Point {
+    named_sight(fate_of(name, result), point) == wanted(:picture(name, point), removals)
+  }
+
   var removed = Map<Text, Fate<Name>>()
-  for removal in reverse removals {
+  for index, removal in reverse removals {
+    invariant every name: Name, point: Point {
+      named_sight(fate_of(name, removed), point) == wanted(:picture(name, point), removals[index..])
+    }
+
     removed[removal.tile] = match removal.replacement {
       none => :removed(removal.line, removal.tile)
       some(:empty) => :empty
@@ -55,6 +78,11 @@ fn turned(take fate: Fate<Name>, next: Orientation) -> Fate<Name> {
 }
 
 fn numbered(fate: Fate<Name>, catalog: Catalog) -> Fate<Number> {
+  claim if result is :tile(number, _) { 1 <= number <= catalog.names.size }
+  claim every point: Point {
+    numbered_sight(result, catalog, point) == named_sight(fate, point)
+  }
+
   match fate {
     :tile(name, orientation) => {
       number = catalog.number_of(name) else panic("a tile left the sets without a removal")
@@ -66,6 +94,9 @@ fn numbered(fate: Fate<Name>, catalog: Catalog) -> Fate<Number> {
 }
 
 pub fn Renumbering.rewrite_cell(self, cell: Cell) -> Cell fails Obstacle {
+  claim fails == @is_blocked(cell)
+  claim if succeeds { @looks_right(cell, result) }
+
   number = number_of(cell)
   if number == 0 { return cell }
 
@@ -85,8 +116,16 @@ pub fn Renumbering.rewrite_cell(self, cell: Cell) -> Cell fails Obstacle {
 }
 
 fn Renumbering.rewrite_layer(self, layer: Layer) -> Layer fails Obstacle {
+  claim fails == any placed in layer.cells { @is_blocked(placed.cell) }
+  claim if succeeds {
+    result.name == layer.name and @all_look_right(layer.cells, result.cells)
+  }
+
   var cells = List<Placed>()
-  for placed in layer.cells {
+  for index, placed in layer.cells {
+    invariant @all_look_right(layer.cells[..index], cells)
+
+    prove cell_at(layer.cells[..index], placed.position) == empty
     cell = @rewrite_cell(placed.cell)
     if cell != empty { cells.push(Placed { position: placed.position, cell }) }
   }
@@ -96,8 +135,84 @@ fn Renumbering.rewrite_layer(self, layer: Layer) -> Layer fails Obstacle {
 
 pub fn Renumbering.rewrite_level(self, level: Level) -> Level fails Obstacle {
   require level.sets == @before.sets
+  claim fails == any layer in level.layers {
+    any placed in layer.cells { @is_blocked(placed.cell) }
+  }
+
+  claim if succeeds {
+    result.sets == @after.sets
+      and result.grid == level.grid
+      and result.layers.size == level.layers.size
+      and every index, layer in level.layers {
+        result.layers[index].name == layer.name
+          and @all_look_right(layer.cells, result.layers[index].cells)
+      }
+  }
 
   var layers = List<Layer>()
   for layer in level.layers { layers.push(@rewrite_layer(layer)) }
   Level { sets: @after.sets, grid: level.grid, layers }
+}
+
+// Whatever else changes, a cell whose tile no removal names is accepted, and looks just as it did.
+pub proof fn other_tiles_are_untouched(renumbering: Renumbering, cell: Cell, point: Point) {
+  require number_of(cell) <= renumbering.before.names.size
+  require every removal in renumbering.removals {
+    renumbering.before.name_of(number_of(cell)) != removal.tile
+  }
+
+  claim not renumbering.is_blocked(cell)
+  claim seen(renumbering.rewrite_cell(cell), renumbering.after, point)
+    == seen(cell, renumbering.before, point)
+}
+
+// A cell that names no tile never starts to show one, and no other cell becomes unresolved.
+pub proof fn unresolved_cells_stay_so(renumbering: Renumbering, cell: Cell) {
+  require not renumbering.is_blocked(cell)
+
+  claim (number_of(renumbering.rewrite_cell(cell)) > renumbering.after.names.size)
+    == (number_of(cell) > renumbering.before.names.size)
+}
+
+// ## The terms of the claims
+
+// At every point, the new cell shows what the old one did, or the replacement that was asked for.
+pub spec fn Renumbering.looks_right(self, old_cell: Cell, new_cell: Cell) -> Bool {
+  every point: Point {
+    seen(new_cell, @after, point) == wanted(seen(old_cell, @before, point), @removals)
+  }
+}
+
+pub spec fn Renumbering.all_look_right(self, old_cells: [Placed], new_cells: [Placed]) -> Bool {
+  every position: u32 {
+    @looks_right(cell_at(old_cells, position), cell_at(new_cells, position))
+  }
+}
+
+// The cell's tile is gone with no replacement, or its unresolved number would no longer fit.
+pub spec fn Renumbering.is_blocked(self, cell: Cell) -> Bool {
+  match wanted(seen(cell, @before, Point { x: 0, y: 0 }), @removals) {
+    :lost => true
+    :unresolved(past_last_tile, _) => @after.names.size + past_last_tile > max_number
+    :blank | :picture(_, _) => false
+  }
+}
+
+spec fn named_sight(fate: Fate<Name>, point: Point) -> Sight {
+  match fate {
+    :tile(name, orientation) => :picture(name, orientation.source_of(point))
+    :empty => :blank
+    :removed(_, _) => :lost
+  }
+}
+
+spec fn numbered_sight(fate: Fate<Number>, catalog: Catalog, point: Point) -> Sight {
+  match fate {
+    :tile(number, orientation) => {
+      name = catalog.names.get(number - 1) else return :lost
+      :picture(name, orientation.source_of(point))
+    }
+    :empty => :blank
+    :removed(_, _) => :lost
+  }
 }
