@@ -50,20 +50,81 @@ pub data Level { sets: List<TileSet>, grid: Grid, layers: List<Layer> }
 // Returns every cell of a layer, including the empty ones.
 pub fn Layer.spread(self, grid: Grid) -> List<Cell> {
   require @fits(grid)
+  claim result == spread_out(@cells, grid.area())
 
   var all_cells = List.filled(grid.area(), empty)
-  for placed in @cells { all_cells[placed.position] = placed.cell }
+  for index, placed in @cells {
+    invariant all_cells.size == grid.area()
+    invariant every position in 0..all_cells.size {
+      all_cells[position] == cell_at(@cells[..index], position)
+    }
+
+    all_cells[placed.position] = placed.cell
+  }
+
   all_cells
 }
 
 // Returns the occupied cells among all the cells of a layer.
 pub fn gather(all_cells: [Cell]) -> List<Placed> {
   require all_cells.size <= max_area
+  claim is_in_order(result)
+  claim every position: Int {
+    cell_at(result, position) == (all_cells.get(position) else empty)
+  }
+
+  claim every layer: Layer {
+    if all_cells == spread_out(layer.cells, all_cells.size)
+        and every placed in layer.cells { placed.position < all_cells.size } {
+      result == layer.cells
+    }
+  } by {
+    listing_is_unique(result, layer.cells)
+  }
 
   var cells = List<Placed>()
   for position, cell in all_cells {
+    invariant is_in_order(cells) and every placed in cells { placed.position < position }
+    invariant every other: Int {
+      cell_at(cells, other) == (all_cells[..position].get(other) else empty)
+    }
+
     if cell != empty { cells.push(Placed { position: u32(position), cell }) }
   }
 
   cells
+}
+
+// ## The terms of the claims
+
+pub spec fn cell_at(cells: [Placed], position: Int) -> Cell {
+  claim if every placed in cells { placed.position != position } { result == empty }
+
+  last = cells.last() else return empty
+  if last.position == position { last.cell } else { cell_at(cells[..cells.size - 1], position) }
+}
+
+pub spec fn spread_out(cells: [Placed], area: Int) -> List<Cell> {
+  range_list(0, area).map(position => cell_at(cells, position))
+}
+
+// There's only one way to list a layer's cells in order.
+proof fn listing_is_unique(a: [Placed], b: [Placed]) {
+  require every index in 1..a.size { a[index - 1].position < a[index].position }
+  require every index in 1..b.size { b[index - 1].position < b[index].position }
+  require every position: Int { cell_at(a, position) == cell_at(b, position) }
+  claim a == b
+
+  if a.last() is some(last) { prove cell_at(b, last.position) == last.cell }
+  if b.last() is some(last) { prove cell_at(a, last.position) == last.cell }
+  if a.last() is some(last_a) and b.last() is some(last_b) {
+    prove last_a == last_b
+    rest_a = a[..a.size - 1]
+    rest_b = b[..b.size - 1]
+    prove every position: Int { cell_at(rest_a, position) == cell_at(rest_b, position) } by {
+      prove cell_at(a, position) == cell_at(b, position)
+    }
+
+    listing_is_unique(rest_a, rest_b)
+  }
 }

@@ -1,10 +1,17 @@
 // The binary level file. README.md gives its layout.
+//
+// Each part's writer claims to append the bytes that layout.stet gives for it. Its reader claims
+// that if those bytes come next, it returns the same value and moves past them.
 
 import crc
 import cursor { Cursor }
 import leb128
 import ./cell { Cell, empty }
-import ./level { Grid, Layer, Level, Placed, gather, is_in_order }
+import ./layout {
+  layer_bytes, layers_bytes, level_bytes, name_bytes, names_bytes, placed_bytes, set_bytes,
+  sets_bytes, sparse_bytes, word_bytes,
+}
+import ./level { Grid, Layer, Level, Placed, gather, is_in_order, max_area }
 import ./tiles { Name, TileSet }
 
 const magic: [u8] = ['T', 'L', 'V', 'L']
@@ -39,6 +46,8 @@ pub fn smaller_form(layer: Layer, grid: Grid) -> Form {
 }
 
 pub fn encode(level: Level) -> List<u8> {
+  claim result.size >= 4 and result[..result.size - 4] == magic + [version] + level_bytes(level)
+
   var out = copy magic
   out.push(version)
   put_level(edit out, level)
@@ -60,91 +69,316 @@ pub fn decode(file: [u8]) -> Level fails Damage {
   level
 }
 
+// A level that's saved is read back as it was.
+pub proof fn reads_back(level: Level) { claim decode(encode(level)) == level }
+
 fn put_level(edit out: List<u8>, level: Level) {
-  leb128.put(edit out, u64(level.sets.size))
-  for set in level.sets { put_set(edit out, set) }
+  claim out == old out + level_bytes(level)
+
+  put_sets(edit out, level.sets)
   out.put_le32(level.grid.width)
   out.put_le32(level.grid.height)
-  leb128.put(edit out, u64(level.layers.size))
-  for layer in level.layers { put_layer(edit out, layer, level.grid) }
+  put_layers(edit out, level.layers, level.grid)
 }
 
 // No reader reserves memory for a count, since the file may not hold that many items.
 fn read_level(edit input: Cursor) -> Level {
-  var sets = List<TileSet>(), layers = List<Layer>()
-  for _ in 0..input.varint_size() { sets.push(read_set(edit input)) }
-  width = input.le32()
-  height = input.le32()
+  claim every level: Level {
+    if (old input.rest).starts_with(level_bytes(level)) {
+      succeeds and result == level and old input.rest == level_bytes(level) + input.rest
+    }
+  }
+
+  sets = read_sets(edit input)
+  width = read_word(edit input)
+  height = read_word(edit input)
   grid = Grid.checked(width, height) else fail Damage.bad_size
-  for _ in 0..input.varint_size() { layers.push(read_layer(edit input, grid)) }
-  Level { sets, grid, layers }
+  Level { sets, grid, layers: read_layers(edit input, grid) }
 }
 
-fn put_name(edit out: List<u8>, name: Name) { cursor.put_length_prefixed(edit out, name.bytes) }
+fn read_word(edit input: Cursor) -> u32 {
+  claim every word: u32 {
+    if (old input.rest).starts_with(word_bytes(word)) {
+      succeeds and result == word and old input.rest == word_bytes(word) + input.rest
+    }
+  }
+
+  input.le32()
+}
+
+// ## Names
+
+fn put_name(edit out: List<u8>, name: Name) {
+  claim out == old out + name_bytes(name)
+
+  cursor.put_length_prefixed(edit out, name.bytes)
+}
 
 fn read_name(edit input: Cursor) -> Name {
+  claim every name: Name {
+    if (old input.rest).starts_with(name_bytes(name)) {
+      succeeds and result == name and old input.rest == name_bytes(name) + input.rest
+    }
+  }
+
   text = input.length_prefixed().utf8() else fail Damage.bad_name
   Name.of(text) else fail Damage.bad_name
 }
 
+fn put_names(edit out: List<u8>, names: [Name]) {
+  claim out == old out + names_bytes(names)
+
+  leb128.put(edit out, u64(names.size))
+  for index, name in names {
+    invariant out == old out + leb128.encoding(names.size) + names[..index].flat_map(name_bytes)
+
+    put_name(edit out, name)
+  }
+}
+
+fn read_names(edit input: Cursor) -> List<Name> {
+  claim every names: List<Name> {
+    if (old input.rest).starts_with(names_bytes(names)) {
+      succeeds and result == names and old input.rest == names_bytes(names) + input.rest
+    }
+  }
+
+  count = input.varint_size()
+  var found = List<Name>()
+  for index in 0..count {
+    invariant every names: List<Name> {
+      if (old input.rest).starts_with(names_bytes(names)) {
+        count == names.size
+          and found == names[..index]
+          and old input.rest
+            == leb128.encoding(count) + names[..index].flat_map(name_bytes) + input.rest
+      }
+    }
+
+    found.push(read_name(edit input))
+  }
+
+  found
+}
+
+// ## Sets
+
 fn put_set(edit out: List<u8>, set: TileSet) {
+  claim out == old out + set_bytes(set)
+
   put_name(edit out, set.name)
-  leb128.put(edit out, u64(set.tiles.size))
-  for tile in set.tiles { put_name(edit out, tile) }
+  put_names(edit out, set.tiles)
 }
 
 fn read_set(edit input: Cursor) -> TileSet {
+  claim every set: TileSet {
+    if (old input.rest).starts_with(set_bytes(set)) {
+      succeeds and result == set and old input.rest == set_bytes(set) + input.rest
+    }
+  }
+
   name = read_name(edit input)
-  var tiles = List<Name>()
-  for _ in 0..input.varint_size() { tiles.push(read_name(edit input)) }
-  TileSet { name, tiles }
+  TileSet { name, tiles: read_names(edit input) }
 }
 
+fn put_sets(edit out: List<u8>, sets: [TileSet]) {
+  claim out == old out + sets_bytes(sets)
+
+  leb128.put(edit out, u64(sets.size))
+  for index, set in sets {
+    invariant out == old out + leb128.encoding(sets.size) + sets[..index].flat_map(set_bytes)
+
+    put_set(edit out, set)
+  }
+}
+
+fn read_sets(edit input: Cursor) -> List<TileSet> {
+  claim every sets: List<TileSet> {
+    if (old input.rest).starts_with(sets_bytes(sets)) {
+      succeeds and result == sets and old input.rest == sets_bytes(sets) + input.rest
+    }
+  }
+
+  count = input.varint_size()
+  var found = List<TileSet>()
+  for index in 0..count {
+    invariant every sets: List<TileSet> {
+      if (old input.rest).starts_with(sets_bytes(sets)) {
+        count == sets.size
+          and found == sets[..index]
+          and old input.rest
+            == leb128.encoding(count) + sets[..index].flat_map(set_bytes) + input.rest
+      }
+    }
+
+    found.push(read_set(edit input))
+  }
+
+  found
+}
+
+// ## Layers
+
 fn put_layer(edit out: List<u8>, layer: Layer, grid: Grid) {
+  require layer.fits(grid)
+  claim out == old out + layer_bytes(layer, grid)
+
   form = smaller_form(layer, grid)
   put_name(edit out, layer.name)
   out.push(form.tag)
   match form {
-    :dense => for cell in layer.spread(grid) { out.put_le32(cell) }
-    :sparse => {
-      out.put_le32(u32(layer.cells.size))
-      for placed in layer.cells {
-        out.put_le32(placed.position)
-        out.put_le32(placed.cell)
-      }
-    }
+    :dense => put_dense(edit out, layer.spread(grid))
+    :sparse => put_sparse(edit out, layer.cells)
   }
 }
 
 fn read_layer(edit input: Cursor, grid: Grid) -> Layer {
+  claim every layer: Layer {
+    if layer.fits(grid) and (old input.rest).starts_with(layer_bytes(layer, grid)) {
+      succeeds and result == layer and old input.rest == layer_bytes(layer, grid) + input.rest
+    }
+  }
+
   name = read_name(edit input)
   tag = input.u8()
   form = Form.all.first_where(form => form.tag == tag) else fail Damage.bad_layer
   cells = match form {
-    :dense => gather(read_dense(edit input, grid))
+    :dense => gather(read_dense(edit input, grid.area()))
     :sparse => read_sparse(edit input)
   }
 
   if not is_in_order(cells) { fail Damage.bad_layer }
-  layer = Layer { name, cells }
-  if not layer.fits(grid) or form != smaller_form(layer, grid) { fail Damage.bad_layer }
-  layer
+  found = Layer { name, cells }
+  if not found.fits(grid) or form != smaller_form(found, grid) { fail Damage.bad_layer }
+  found
 }
 
-fn read_dense(edit input: Cursor, grid: Grid) -> List<Cell> {
-  var all_cells = List<Cell>()
-  for _ in 0..grid.area() { all_cells.push(input.le32()) }
-  all_cells
+fn put_layers(edit out: List<u8>, layers: [Layer], grid: Grid) {
+  require every layer in layers { layer.fits(grid) }
+  claim out == old out + layers_bytes(layers, grid)
+
+  leb128.put(edit out, u64(layers.size))
+  for index, layer in layers {
+    invariant out
+      == old out
+        + leb128.encoding(layers.size)
+        + layers[..index].flat_map(layer => layer_bytes(layer, grid))
+
+    put_layer(edit out, layer, grid)
+  }
+}
+
+fn read_layers(edit input: Cursor, grid: Grid) -> List<Layer> {
+  claim every layers: List<Layer> {
+    if layers.all(layer => layer.fits(grid))
+        and (old input.rest).starts_with(layers_bytes(layers, grid)) {
+      succeeds and result == layers and old input.rest == layers_bytes(layers, grid) + input.rest
+    }
+  }
+
+  count = input.varint_size()
+  var found = List<Layer>()
+  for index in 0..count {
+    invariant every layers: List<Layer> {
+      if layers.all(layer => layer.fits(grid))
+          and (old input.rest).starts_with(layers_bytes(layers, grid)) {
+        count == layers.size
+          and found == layers[..index]
+          and old input.rest
+            == leb128.encoding(count)
+              + layers[..index].flat_map(layer => layer_bytes(layer, grid))
+              + input.rest
+      }
+    }
+
+    found.push(read_layer(edit input, grid))
+  }
+
+  found
+}
+
+// ## The two forms
+
+fn put_dense(edit out: List<u8>, all_cells: [Cell]) {
+  claim out == old out + all_cells.flat_map(word_bytes)
+
+  for index, cell in all_cells {
+    invariant out == old out + all_cells[..index].flat_map(word_bytes)
+
+    out.put_le32(cell)
+  }
+}
+
+fn read_dense(edit input: Cursor, area: Size) -> List<Cell> {
+  claim every all_cells: List<Cell> {
+    if all_cells.size == area and (old input.rest).starts_with(all_cells.flat_map(word_bytes)) {
+      succeeds
+        and result == all_cells
+        and old input.rest == all_cells.flat_map(word_bytes) + input.rest
+    }
+  }
+
+  var found = List<Cell>()
+  for index in 0..area {
+    invariant every all_cells: List<Cell> {
+      if all_cells.size == area and (old input.rest).starts_with(all_cells.flat_map(word_bytes)) {
+        found == all_cells[..index]
+          and old input.rest == all_cells[..index].flat_map(word_bytes) + input.rest
+      }
+    }
+
+    found.push(read_word(edit input))
+  }
+
+  found
+}
+
+fn put_sparse(edit out: List<u8>, cells: [Placed]) {
+  claim out == old out + sparse_bytes(cells)
+
+  out.put_le32(u32(cells.size))
+  for index, placed in cells {
+    invariant out == old out + word_bytes(u32(cells.size)) + cells[..index].flat_map(placed_bytes)
+
+    out.put_le32(placed.position)
+    out.put_le32(placed.cell)
+  }
 }
 
 fn read_sparse(edit input: Cursor) -> List<Placed> {
-  var cells = List<Placed>()
-  for _ in 0..input.le32() {
-    position = input.le32()
-    cell = input.le32()
-    if cell == empty { fail Damage.bad_layer }
-    cells.push(Placed { position, cell })
+  claim every cells: List<Placed> {
+    if cells.size <= max_area and (old input.rest).starts_with(sparse_bytes(cells)) {
+      succeeds and result == cells and old input.rest == sparse_bytes(cells) + input.rest
+    }
   }
 
-  cells
+  count = read_word(edit input)
+  var found = List<Placed>()
+  for index in 0..Int(count) {
+    invariant every cells: List<Placed> {
+      if cells.size <= max_area and (old input.rest).starts_with(sparse_bytes(cells)) {
+        count == cells.size
+          and found == cells[..index]
+          and old input.rest
+            == word_bytes(count) + cells[..index].flat_map(placed_bytes) + input.rest
+      }
+    }
+
+    found.push(read_placed(edit input))
+  }
+
+  found
+}
+
+fn read_placed(edit input: Cursor) -> Placed {
+  claim every placed: Placed {
+    if (old input.rest).starts_with(placed_bytes(placed)) {
+      succeeds and result == placed and old input.rest == placed_bytes(placed) + input.rest
+    }
+  }
+
+  position = read_word(edit input)
+  cell = read_word(edit input)
+  if cell == empty { fail Damage.bad_layer }
+  Placed { position, cell }
 }

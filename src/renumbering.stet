@@ -3,9 +3,9 @@
 
 import ./cell { Cell, Number, empty, max_number, number_of, orientation_of, pack }
 import ./edits { Removal }
-import ./level { Layer, Level, Placed }
+import ./level { Layer, Level, Placed, cell_at }
 import ./orientation { Orientation, Point, upright }
-import ./sight { Sight, cell_at, seen, wanted }
+import ./sight { Sight, seen, wanted }
 import ./tiles { Catalog, Name }
 
 // Why a cell can't be rewritten.

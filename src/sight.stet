@@ -1,9 +1,8 @@
 // What a player sees, for the claims in renumbering.stet. None of this is built. It follows one
 // point of the screen back to a point of a tile's picture, and so never combines two orientations.
 
-import ./cell { Cell, empty, number_of, orientation_of }
+import ./cell { Cell, number_of, orientation_of }
 import ./edits { Removal }
-import ./level { Placed }
 import ./orientation { Point }
 import ./tiles { Catalog, Name }
 
@@ -41,11 +40,4 @@ pub spec fn after_removal(sight: Sight, removal: Removal) -> Sight {
     some(:empty) => :blank
     some(:tile(other, orientation)) => :picture(other, orientation.source_of(point))
   }
-}
-
-pub spec fn cell_at(cells: [Placed], position: u32) -> Cell {
-  claim if every placed in cells { placed.position != position } { result == empty }
-
-  last = cells.last() else return empty
-  if last.position == position { last.cell } else { cell_at(cells[..cells.size - 1], position) }
 }
