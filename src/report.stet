@@ -23,6 +23,13 @@ pub fn storage(named: NamedLevel) -> Text {
 
 // Returns whether any cell shows each of the catalog's tiles, in the order of their numbers.
 fn find_used(levels: [NamedLevel], catalog: Catalog) -> List<Bool> {
+  claim result.size == catalog.names.size
+  claim every index, is_used in result {
+    is_used == any named in levels {
+      any layer in named.level.layers { has_number(layer.cells, index + 1) }
+    }
+  }
+
   var is_used = List.filled(catalog.names.size, false)
   for named in levels {
     for layer in named.level.layers { mark_used(edit is_used, layer.cells) }
@@ -32,10 +39,18 @@ fn find_used(levels: [NamedLevel], catalog: Catalog) -> List<Bool> {
 }
 
 fn mark_used(edit is_used: [Bool], cells: [Placed]) {
+  claim every index in 0..is_used.size {
+    is_used[index] == (old is_used[index] or has_number(cells, index + 1))
+  }
+
   for placed in cells {
     number = number_of(placed.cell)
     if 1 <= number <= is_used.size { is_used[number - 1] = true }
   }
+}
+
+spec fn has_number(cells: [Placed], number: Int) -> Bool {
+  any placed in cells { number_of(placed.cell) == number }
 }
 
 pub fn unused_tiles(levels: [NamedLevel], catalog: Catalog) -> Text {
