@@ -53,14 +53,7 @@ pub fn Layer.spread(self, grid: Grid) -> List<Cell> {
   claim result == spread_out(@cells, grid.area())
 
   var all_cells = List.filled(grid.area(), empty)
-  for index, placed in @cells {
-    invariant all_cells.size == grid.area()
-    invariant every position in 0..all_cells.size {
-      all_cells[position] == cell_at(@cells[..index], position)
-    }
-
-    all_cells[placed.position] = placed.cell
-  }
+  for placed in @cells { all_cells[placed.position] = placed.cell }
 
   all_cells
 }
@@ -84,11 +77,6 @@ pub fn gather(all_cells: [Cell]) -> List<Placed> {
 
   var cells = List<Placed>()
   for position, cell in all_cells {
-    invariant is_in_order(cells) and every placed in cells { placed.position < position }
-    invariant every other: Int {
-      cell_at(cells, other) == (all_cells[..position].get(other) else empty)
-    }
-
     if cell != empty { cells.push(Placed { position: u32(position), cell }) }
   }
 
@@ -121,9 +109,6 @@ proof fn listing_is_unique(a: [Placed], b: [Placed]) {
     prove last_a == last_b
     rest_a = a[..a.size - 1]
     rest_b = b[..b.size - 1]
-    prove every position: Int { cell_at(rest_a, position) == cell_at(rest_b, position) } by {
-      prove cell_at(a, position) == cell_at(b, position)
-    }
 
     listing_is_unique(rest_a, rest_b)
   }

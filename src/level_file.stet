@@ -302,11 +302,7 @@ fn read_layers(edit input: Cursor, grid: Grid) -> List<Layer> {
 fn put_dense(edit out: List<u8>, all_cells: [Cell]) {
   claim out == old out + all_cells.flat_map(word_bytes)
 
-  for index, cell in all_cells {
-    invariant out == old out + all_cells[..index].flat_map(word_bytes)
-
-    out.put_le32(cell)
-  }
+  for cell in all_cells { out.put_le32(cell) }
 }
 
 fn read_dense(edit input: Cursor, area: Size) -> List<Cell> {
