@@ -1,8 +1,6 @@
 // A slow and obvious model of a rebase. It makes each change to every cell at once, by moving the
 // corners of pictures around, and it calls none of the program's code.
 
-import arrays
-
 pub type Tile = a | b | c | d | e | f
 pub type SetName = x | y | z
 pub type Flip = h | v | d | r90 | r180 | r270
@@ -18,12 +16,12 @@ pub type Step =
   | move_set_after(SetName, SetName)
 
 // Which of a tile's corners is seen at the top left, top right, bottom left and bottom right.
-type Corners = [Int; 4]
+type Corners = List<Int>
 
 const unturned: Corners = [0, 1, 2, 3]
 
 fn flipped(corners: Corners, flip: Flip?) -> Corners {
-  [top_left, top_right, bottom_left, bottom_right] = corners
+  [top_left, top_right, bottom_left, bottom_right] = corners else panic("a tile has four corners")
   match flip {
     none => corners
     some(:h) => [top_right, top_left, bottom_right, bottom_left]
@@ -89,7 +87,7 @@ pub fn Model.take_step(edit self, step: Step) -> Text? {
     }
     :replace(tile, other, flip) if tile != other and tiles.has(tile) and tiles.has(other) => {
       stand_in = flipped(unturned, flip)
-      @redraw(tile, seen => :of(other, arrays.map(seen, corner => stand_in[corner])))
+      @redraw(tile, seen => :of(other, seen.map(corner => stand_in[corner])))
       "replace {tile} with {other}{suffix(flip)}"
     }
     :add_set(set) if @find_set(set) is none => {
