@@ -93,6 +93,8 @@ fn read_level(edit input: Cursor) -> Level {
   width = read_word(edit input)
   height = read_word(edit input)
   grid = Grid.checked(width, height) else fail Damage.bad_size
+
+  // allow(slow-guard): one more pass over the cells costs less than reading them did.
   Level { sets, grid, layers: read_layers(edit input, grid) }
 }
 
