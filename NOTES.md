@@ -16,3 +16,17 @@
 4. Each layer is stored in the smaller of the two forms, and reads back exactly as it was.
 5. A tile is reported as unused only if no cell of my levels shows it, and every such tile is.
 6. I get all of my updated levels or none of them, and my input files are never changed.
+
+## Other rules
+- Number 0 shows nothing, whatever its flips. If it has flips, it's kept and stored like any
+  occupied cell, and it isn't reported as unresolved.
+- Names are compared byte for byte, so `Grass` and `grass` are different tiles.
+- Sets have different names from one another, and so do the layers in a level's text. A set may be
+  empty, and a level may have no layers.
+- A tile can't be replaced by itself, even mirrored, since running that list twice would undo it.
+- A tile that's added under the name of a removed one is a new tile, and gets none of its cells.
+- "Still used" and "unused" go by the levels on the command line, and no others.
+- Updated levels keep their file names, so two levels with the same file name can't be rebased
+  together. The folder that's to hold the `--out` folder has to exist.
+- `build` replaces an existing `--out` file, unless that's one of its sources.
+- A level file that stores a layer in its larger form is refused as damaged.

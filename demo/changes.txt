@@ -1,4 +1,4 @@
-add sand snow after dirt
+add sand after dirt
 replace ramp_down with ramp_up:h  # It was only ever a mirror image.
 merge water into terrain
 remove sign

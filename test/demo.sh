@@ -12,10 +12,10 @@ updated/hill.lvl: layer ground is dense, 72 bytes
 updated/hill.lvl: layer props is sparse, 12 bytes
 updated/cave.lvl: layer ground is dense, 48 bytes
 updated/cave.lvl: layer props is sparse, 20 bytes
-unused tiles: 3
-  terrain: sand snow pool
+unused tiles: 2
+  terrain: sand pool
 unresolved cells: 1
-  updated/cave.lvl, layer props, at 3 1: no tile has number 14
+  updated/cave.lvl, layer props, at 3 1: no tile has number 13
 END
 "$PROGRAM" show updated/cave.lvl | grep -qF 'row dirt ramp_up:r180 ramp_up:v dirt'
 ls -l updated/cave.lvl | grep -q '^-rw-r--r--'
