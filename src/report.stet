@@ -69,20 +69,54 @@ pub fn unused_tiles(levels: [NamedLevel], catalog: Catalog) -> Text {
   text
 }
 
+// Returns the number of unresolved cells, and then a line for each one that says where it is.
 pub fn unresolved_cells(levels: [NamedLevel], catalog: Catalog) -> Text {
+  claim result == unresolved_report(levels, catalog)
+
   var lines = "", count = 0
-  for named in levels {
-    for layer in named.level.layers {
-      for placed in layer.cells {
-        number = number_of(placed.cell)
-        if number <= catalog.names.size { continue }
-        lines.add("  {location(named, layer, placed)}: no tile has number {number}\n")
-        count += 1
-      }
-    }
+  for index, named in levels {
+    invariant count == levels[..index].sum(each => unresolved_count(each.level.layers, catalog))
+    invariant lines
+      == levels[..index].flat_map(each => layers_lines(each, each.level.layers, catalog))
+
+    count += list_in_level(edit lines, named, catalog)
   }
 
   "unresolved cells: {count}\n{lines}"
+}
+
+// Adds a line for each of a level's unresolved cells, and returns how many there are.
+fn list_in_level(edit lines: Text, named: NamedLevel, catalog: Catalog) -> Int {
+  claim result == unresolved_count(named.level.layers, catalog)
+  claim lines == old lines + layers_lines(named, named.level.layers, catalog)
+
+  var count = 0
+  for index, layer in named.level.layers {
+    invariant count == unresolved_count(named.level.layers[..index], catalog)
+    invariant lines == old lines + layers_lines(named, named.level.layers[..index], catalog)
+
+    count += list_in_layer(edit lines, named, layer, catalog)
+  }
+
+  count
+}
+
+fn list_in_layer(edit lines: Text, named: NamedLevel, layer: Layer, catalog: Catalog) -> Int {
+  claim result == layer.cells.count(placed => is_unresolved(placed, catalog))
+  claim lines == old lines + cells_lines(named, layer, layer.cells, catalog)
+
+  var count = 0
+  for index, placed in layer.cells {
+    invariant count == layer.cells[..index].count(each => is_unresolved(each, catalog))
+    invariant lines == old lines + cells_lines(named, layer, layer.cells[..index], catalog)
+
+    number = number_of(placed.cell)
+    if number <= catalog.names.size { continue }
+    lines.add("  {location(named, layer, placed)}: no tile has number {number}\n")
+    count += 1
+  }
+
+  count
 }
 
 // The cells of one level that have the same obstacle.
@@ -115,4 +149,39 @@ pub fn obstacles(named: NamedLevel, renumbering: Renumbering, changes_name: Str)
 fn location(named: NamedLevel, layer: Layer, placed: Placed) -> Text {
   (x, y) = named.level.grid.coordinates(placed.position)
   "{named.name}, layer {layer.name}, at {x} {y}"
+}
+
+// ## The terms of the claims
+
+pub spec fn unresolved_report(levels: [NamedLevel], catalog: Catalog) -> [u8] {
+  count = levels.sum(named => unresolved_count(named.level.layers, catalog))
+  lines = levels.flat_map(named => layers_lines(named, named.level.layers, catalog))
+  "unresolved cells: {count}\n".bytes + lines
+}
+
+spec fn is_unresolved(placed: Placed, catalog: Catalog) -> Bool {
+  number_of(placed.cell) > catalog.names.size
+}
+
+spec fn unresolved_count(layers: [Layer], catalog: Catalog) -> Int {
+  layers.sum(layer => layer.cells.count(placed => is_unresolved(placed, catalog)))
+}
+
+spec fn layers_lines(named: NamedLevel, layers: [Layer], catalog: Catalog) -> [u8] {
+  layers.flat_map(layer => cells_lines(named, layer, layer.cells, catalog))
+}
+
+spec fn cells_lines(named: NamedLevel, layer: Layer, cells: [Placed], catalog: Catalog) -> [u8] {
+  cells.flat_map(placed => if is_unresolved(placed, catalog) {
+    cell_line(named, layer, placed)
+  } else {
+    []
+  })
+}
+
+spec fn cell_line(named: NamedLevel, layer: Layer, placed: Placed) -> [u8] {
+  x = Int(placed.position) % named.level.grid.width
+  y = Int(placed.position) / named.level.grid.width
+  number = number_of(placed.cell)
+  "  {named.name}, layer {layer.name}, at {x} {y}: no tile has number {number}\n".bytes
 }
