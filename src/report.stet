@@ -3,8 +3,10 @@
 import ./cell { number_of }
 import ./level { Layer, Level, Placed }
 import ./level_file
+import ./orientation { Point }
 import ./renumbering { Obstacle, Renumbering }
-import ./tiles { Catalog }
+import ./sight { seen }
+import ./tiles { Catalog, Name, TileSet }
 
 // A level, and the name of its file as the user should see it.
 pub data NamedLevel { name: Text, level: Level }
@@ -53,12 +55,32 @@ spec fn has_number(cells: [Placed], number: Int) -> Bool {
   any placed in cells { number_of(placed.cell) == number }
 }
 
+// Returns the number of tiles that no cell shows, and then their names, with a line for each set.
 pub fn unused_tiles(levels: [NamedLevel], catalog: Catalog) -> Text {
+  claim result == unused_report(levels, catalog)
+
   is_used = find_used(levels, catalog)
+  prove every index, tile in catalog.names { is_used[index] == is_shown(tile, levels, catalog) }
+  prove is_used.count(used => not used)
+    == catalog.names.count(tile => not is_shown(tile, levels, catalog))
+  spec heading = "unused tiles: {is_used.count(used => not used)}\n".bytes
   var text = "unused tiles: {is_used.count(used => not used)}\n", index = 0
-  for set in catalog.sets {
+  for set_index, set in catalog.sets {
+    invariant index == catalog.sets[..set_index].flat_map(each => each.tiles).size
+    invariant text
+      == heading + catalog.sets[..set_index].flat_map(each => set_line(each, levels, catalog))
+
+    spec first = index
+    prove catalog.names
+      == catalog.sets[..set_index].flat_map(each => each.tiles)
+        + set.tiles
+        + catalog.sets[set_index + 1..].flat_map(each => each.tiles)
     var names = ""
-    for tile in set.tiles {
+    for at, tile in set.tiles {
+      invariant index == first + at
+      invariant names == unused_names(set.tiles[..at], levels, catalog)
+
+      prove catalog.names[index] == tile
       if not is_used[index] { names.add(" {tile}") }
       index += 1
     }
@@ -152,6 +174,31 @@ fn location(named: NamedLevel, layer: Layer, placed: Placed) -> Text {
 }
 
 // ## The terms of the claims
+
+pub spec fn unused_report(levels: [NamedLevel], catalog: Catalog) -> [u8] {
+  count = catalog.names.count(tile => not is_shown(tile, levels, catalog))
+  "unused tiles: {count}\n".bytes + catalog.sets.flat_map(set => set_line(set, levels, catalog))
+}
+
+// Whether a player sees this picture anywhere. It goes by the tile's name, and not by its number.
+spec fn is_shown(tile: Name, levels: [NamedLevel], catalog: Catalog) -> Bool {
+  any named in levels {
+    any layer in named.level.layers {
+      any placed in layer.cells {
+        seen(placed.cell, catalog, Point { x: 0, y: 0 }) is :picture(shown, _) and shown == tile
+      }
+    }
+  }
+}
+
+spec fn set_line(set: TileSet, levels: [NamedLevel], catalog: Catalog) -> [u8] {
+  names = unused_names(set.tiles, levels, catalog)
+  if names.size == 0 { [] } else { "  {set.name}:".bytes + names + "\n".bytes }
+}
+
+spec fn unused_names(tiles: [Name], levels: [NamedLevel], catalog: Catalog) -> [u8] {
+  tiles.flat_map(tile => if is_shown(tile, levels, catalog) { [] } else { " {tile}".bytes })
+}
 
 pub spec fn unresolved_report(levels: [NamedLevel], catalog: Catalog) -> [u8] {
   count = levels.sum(named => unresolved_count(named.level.layers, catalog))

@@ -30,3 +30,15 @@ test "every unresolved cell is listed, from the first corner to the last" {
 
     """
 }
+
+test "a tile is used by any cell of any layer, whatever its flips" {
+  levels = [
+    level_named("a", "size 2 1\nlayer low\nrow 0:h 4\nlayer high\nrow . torch:r90"),
+    level_named("b", "size 1 1\nlayer bare\nlayer low\nrow grass:v"),
+  ]
+
+  expect unused_tiles(levels[..1], sample_catalog()) == "unused tiles: 2\n  terrain: grass dirt\n"
+  expect unused_tiles(levels[1..], sample_catalog())
+    == "unused tiles: 2\n  terrain: dirt\n  props: torch\n"
+  expect unused_tiles(levels, sample_catalog()) == "unused tiles: 1\n  terrain: dirt\n"
+}

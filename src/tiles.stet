@@ -38,12 +38,22 @@ pub type Catalog {
   claim @names.size <= max_number
   claim @names == @sets.flat_map(set => set.tiles)
   claim every name, number in @numbers { 1 <= number <= @names.size and @names[number - 1] == name }
+  claim every index, name in @names { @numbers.get(name) == index + 1 }
+  claim are_distinct(@sets)
 
 pub fn Catalog.new(take sets: List<TileSet>) -> Catalog {
   claim if succeeds { result.sets == old sets }
+  claim succeeds
+    == (are_distinct(old sets) and (old sets).flat_map(set => set.tiles).size <= max_number)
 
   var set_names = Set<Text>()
-  for set in sets {
+  for index, set in sets {
+    invariant every name: Text {
+      set_names.has(name) == any earlier in sets[..index] { earlier.name == name }
+    }
+
+    invariant sets[..index].all_distinct(each => each.name)
+
     if set_names.has(set.name) { fail CatalogError.repeated_set(set.name) }
     set_names.add(set.name)
   }
@@ -53,6 +63,9 @@ pub fn Catalog.new(take sets: List<TileSet>) -> Catalog {
 
   var numbers = Map<Text, Number>()
   for index, name in names {
+    invariant every known, number in numbers { 1 <= number <= index and names[number - 1] == known }
+    invariant every at in 0..index { numbers.get(names[at]) == at + 1 }
+
     if numbers.has(name) { fail CatalogError.repeated_tile(name) }
     numbers[name] = index + 1
   }
@@ -62,6 +75,9 @@ pub fn Catalog.new(take sets: List<TileSet>) -> Catalog {
 
 pub fn Catalog.number_of(self, name: Str) -> Number? {
   claim if result is some(number) { 1 <= number <= @names.size and @names[number - 1] == name }
+  claim if result is none {
+    every tile in @names { tile != name }
+  }
 
   @numbers.get(name)
 }
@@ -69,4 +85,9 @@ pub fn Catalog.number_of(self, name: Str) -> Number? {
 // Returns none for 0, and for a number that's past the last tile.
 pub fn Catalog.name_of(self, number: Number) -> Str? {
   if 1 <= number <= @names.size { @names[number - 1][..] } else { none }
+}
+
+// No two sets have the same name, and nor do any two tiles, even in different sets.
+pub spec fn are_distinct(sets: [TileSet]) -> Bool {
+  sets.all_distinct(set => set.name) and sets.flat_map(set => set.tiles).all_distinct(tile => tile)
 }
