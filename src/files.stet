@@ -5,11 +5,11 @@ import error
 import file_trees
 import io
 import system
+import ./game { Game }
 import ./level { Level }
 import ./level_file
 import ./lines { Mistake }
 import ./report { NamedLevel }
-import ./tiles { Catalog }
 
 pub table Reason | exit_code: u8 {
   refused        | 1
@@ -46,23 +46,11 @@ fn load_level(file: cli.File) -> NamedLevel {
   NamedLevel { name: file.text(), level }
 }
 
-// Levels that all have the catalog's sets.
-pub data Game { catalog: Catalog, levels: List<NamedLevel> }
-
 pub fn load_game(level_files: [cli.File]) -> Game {
   require not level_files.is_empty()
 
   levels = level_files.map(file => load_level(file))
-  first = levels[0]
-  catalog = Catalog(first.level.sets) catch problem {
-    fail refusal("{first.name}: this level file is damaged: {problem.message()}")
-  }
-
-  if levels.first_where(named => named.level.sets != catalog.sets) is some(other) {
-    fail refusal("{other.name}: its tile sets aren't the same as those of {first.name}")
-  }
-
-  Game { catalog, levels }
+  Game(levels) catch problem { fail refusal(problem.message()) }
 }
 
 // Saves a level whole or not at all, unless that would overwrite one of its sources.

@@ -3,7 +3,8 @@
 import cli
 import io
 import ./changes_text
-import ./files { Failure, Game }
+import ./files { Failure }
+import ./game { Game }
 import ./layers_text
 import ./renumbering { Renumbering }
 import ./report { NamedLevel }
@@ -61,24 +62,15 @@ fn rebase(options: Rebase) {
   game = files.load_game(options.levels)
   outcome = files.parse_text(options.changes, text => changes_text.apply(text, game.catalog))
   renumbering = Renumbering(game.catalog, outcome.catalog, outcome.removals)
-
-  // Every level is tried, so that the designer hears of all the obstacles at once.
-  var levels = List<NamedLevel>(), obstacles = List<Text>()
-  for index, named in game.levels {
-    level = renumbering.rewrite_level(named.level) catch _ {
-      obstacles.append(report.obstacles(named, renumbering, options.changes.text()))
-      continue
-    }
-
-    levels.push(NamedLevel { name: new_names[index], level })
-  }
-
-  if levels.size < game.levels.size {
+  updated = game.rebased(renumbering, new_names) else {
+    // Every level is tried, so that the designer hears of all the obstacles at once.
+    obstacles =
+      game.levels.flat_map(named => report.obstacles(named, renumbering, options.changes.text()))
     fail files.refusal("{obstacles.join("\n")}\nNo level was written.")
   }
 
-  files.save_levels(levels, options.out)
-  print_report(Game { catalog: outcome.catalog, levels })
+  files.save_levels(updated.levels, options.out)
+  print_report(updated)
 }
 
 fn require_distinct(paths: [Text]) {

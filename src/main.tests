@@ -3,7 +3,10 @@ import server/scenarios {
   CommandResult, check_all_or_nothing, check_concurrent, read_file, read_file_bytes, run_command,
   write_file,
 }
+import ./level { Grid, Level }
+import ./level_file
 import ./model { Flip, Model, Step, Tile }
+import ./tiles { TileSet }
 
 const sets_source = "terrain: grass ramp_up ramp_down lava\nprops: torch chest\n"
 
@@ -123,12 +126,54 @@ test "a tile is unused only if none of the levels has it" with scenarios {
   })
 }
 
+// Each of these differs from the cave's sets in just one way.
+const other_sets: List<Text> = [
+  "terrain: grass ramp_up ramp_down lava props: chest torch",       // The order of the tiles.
+  "terrain: grass ramp_up ramp_down magma props: torch chest",      // A tile's name.
+  "terrain: grass ramp_up ramp_down lava props: torch chest sign",  // One more tile.
+  "ground: grass ramp_up ramp_down lava props: torch chest",        // A set's name.
+  "props: grass ramp_up ramp_down lava terrain: torch chest",       // Which set has which name.
+  "terrain: grass ramp_up ramp_down props: lava torch chest",       // Where a set ends.
+  "terrain: grass ramp_up ramp_down lava torch chest",              // Two sets are one.
+  // One more set, with no tiles.
+  "terrain: grass ramp_up ramp_down lava props: torch chest spare:",
+]
+
 test "levels with different sets aren't mixed" with scenarios {
   with_cave(() => {
-    write_file("sets.txt", "terrain: grass ramp_up ramp_down lava\nprops: chest torch")
-    _ = build_yard()
-    expect run_command("report cave.lvl yard.lvl")
-      == stopped(1, "yard.lvl: its tile sets aren't the same as those of cave.lvl")
+    _ = run_command("build sets.txt cave.txt -o twin.lvl")
+    write_file("sets.txt", each(other_sets))
+    expect build_yard().exit_code == 0
+    write_file("changes.txt", "")
+    for command in ["report", "rebase -o new changes.txt"] {
+      for levels in [
+        "cave.lvl yard.lvl",
+        "cave.lvl yard.lvl twin.lvl",
+        "cave.lvl twin.lvl yard.lvl",
+      ] {
+        expect run_command("{command} {levels}")
+          == stopped(1, "yard.lvl: its tile sets aren't the same as those of cave.lvl")
+      }
+
+      expect run_command("{command} yard.lvl cave.lvl")
+        == stopped(1, "cave.lvl: its tile sets aren't the same as those of yard.lvl")
+    }
+
+    expect read_file_bytes("new/cave.lvl") is none
+  })
+}
+
+test "a level whose sets repeat a name is refused as damaged" with scenarios {
+  with_cave(() => {
+    sets = [TileSet { name: "x", tiles: ["a"] }, TileSet { name: "y", tiles: ["a"] }]
+    write_file("bad.lvl", level_file.encode(Level {
+      sets,
+      grid: Grid { width: 1, height: 1 },
+      layers: [],
+    }))
+
+    expect run_command("report bad.lvl")
+      == stopped(1, "bad.lvl: this level file is damaged: there's already a tile named a")
   })
 }
 

@@ -135,19 +135,8 @@ fn Renumbering.rewrite_layer(self, layer: Layer) -> Layer fails Obstacle {
 
 pub fn Renumbering.rewrite_level(self, level: Level) -> Level fails Obstacle {
   require level.sets == @before.sets
-  claim fails == any layer in level.layers {
-    any placed in layer.cells { @is_blocked(placed.cell) }
-  }
-
-  claim if succeeds {
-    result.sets == @after.sets
-      and result.grid == level.grid
-      and result.layers.size == level.layers.size
-      and every index, layer in level.layers {
-        result.layers[index].name == layer.name
-          and @all_look_right(layer.cells, result.layers[index].cells)
-      }
-  }
+  claim fails == @blocks(level)
+  claim if succeeds { @level_looks_right(level, result) }
 
   var layers = List<Layer>()
   for layer in level.layers { layers.push(@rewrite_layer(layer)) }
@@ -186,6 +175,22 @@ pub spec fn Renumbering.looks_right(self, old_cell: Cell, new_cell: Cell) -> Boo
 pub spec fn Renumbering.all_look_right(self, old_cells: [Placed], new_cells: [Placed]) -> Bool {
   every position: u32 {
     @looks_right(cell_at(old_cells, position), cell_at(new_cells, position))
+  }
+}
+
+pub spec fn Renumbering.level_looks_right(self, old_level: Level, new_level: Level) -> Bool {
+  new_level.sets == @after.sets
+    and new_level.grid == old_level.grid
+    and new_level.layers.size == old_level.layers.size
+    and every index, layer in old_level.layers {
+      new_level.layers[index].name == layer.name
+        and @all_look_right(layer.cells, new_level.layers[index].cells)
+    }
+}
+
+pub spec fn Renumbering.blocks(self, level: Level) -> Bool {
+  any layer in level.layers {
+    any placed in layer.cells { @is_blocked(placed.cell) }
   }
 }
 
