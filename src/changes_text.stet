@@ -11,6 +11,8 @@ pub data Outcome { catalog: Catalog, removals: List<Removal> }
 pub fn apply(text: Str, catalog: Catalog) -> Outcome {
   var editor = Editor(catalog), last_line = 1
   each_line(text, line => {
+    invariant editor.is_sound()
+
     last_line = line.number
     change = parse_change(line)
     editor.apply(change, line.number) catch problem { fail line.mistake(problem.message()) }
