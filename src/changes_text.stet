@@ -1,7 +1,9 @@
 // A designer's list of changes, one on each line. README.md gives their forms.
 
-import ./edits { Change, Editor, Place, Removal, Replacement, Side }
+import ./edits { Change, Editor, Place, Removal, Replacement, Side, accounts_for }
+import ./intent { is_allowed, leads_to, wanted_removals }
 import ./lines { Line, Mistake, each_line }
+import ./sight { all_have_a_picture, pictures_remain }
 import ./tiles { Catalog, Name }
 
 // What a list of changes comes to: the new sets, and the tiles that were removed on the way.
@@ -9,13 +11,19 @@ pub data Outcome { catalog: Catalog, removals: List<Removal> }
 
 // Makes the changes in order. Each one sees the sets as the earlier ones left them.
 pub fn apply(text: Str, catalog: Catalog) -> Outcome {
+  claim if succeeds {
+    all_have_a_picture(catalog.names, result.removals, result.catalog.sets)
+  }
+
   var editor = Editor(catalog), last_line = 1
   each_line(text, line => {
     invariant editor.is_sound()
+    invariant all_have_a_picture(catalog.names, editor.removals, editor.sets)
 
     last_line = line.number
-    change = parse_change(line)
-    editor.apply(change, line.number) catch problem { fail line.mistake(problem.message()) }
+    spec before = editor
+    make_change(edit editor, line)
+    proof pictures_remain(catalog.names, before.removals, editor.removals, before.sets, editor.sets)
   })
 
   new_catalog = Catalog(editor.sets) catch problem {
@@ -23,6 +31,26 @@ pub fn apply(text: Str, catalog: Catalog) -> Outcome {
   }
 
   Outcome { catalog: new_catalog, removals: editor.removals }
+}
+
+// Makes the change that one line asks for.
+fn make_change(edit editor: Editor, line: Line) {
+  proved require editor.is_sound()
+  claim succeeds == (parse_change(line) returns asked and is_allowed(asked, old editor.sets))
+  claim if succeeds {
+    parse_change(line) returns asked
+      and leads_to(asked, old editor.sets, editor.sets)
+      and editor.removals
+        == old editor.removals + wanted_removals(asked, old editor.sets, line.number)
+  }
+
+  claim if succeeds { editor.is_sound() }
+  claim if succeeds {
+    accounts_for(editor.removals[(old editor.removals).size..], old editor.sets, editor.sets)
+  }
+
+  change = parse_change(line)
+  editor.apply(change, line.number) catch problem { fail line.mistake(problem.message()) }
 }
 
 fn parse_change(line: Line) -> Change {

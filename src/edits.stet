@@ -69,6 +69,11 @@ pub fn Editor.apply(edit self, change: Change, line: Int) {
 
   claim if succeeds { @is_sound() }
 
+  // Whatever the change, no tile vanishes unrecorded, and no tile that stays loses its cells.
+  claim if succeeds {
+    accounts_for(@removals[(old @removals).size..], old @sets, @sets)
+  }
+
   match change {
     :add(names, place) => @insert(names, place)
     :move(names, place) => @move(names, place)
@@ -94,6 +99,7 @@ fn Editor.insert(edit self, names: [Name], place: Place) {
   proved require @is_sound()
   claim succeeds == (are_new(names, old @sets) and has_place(old @sets, place))
   claim if succeeds { @is_sound() and @removals == old @removals }
+  claim if succeeds { keeps_tiles(old @sets, @sets) }
   claim if succeeds {
     @sets.size == (old @sets).size and every index, set in old @sets {
       @sets[index].name == set.name
@@ -124,12 +130,8 @@ fn Editor.take_out(edit self, names: [Name]) {
   proved require @is_sound()
   claim succeeds == are_present(names, old @sets)
   claim if succeeds { @is_sound() and @removals == old @removals }
-  claim if succeeds { lacks_only(names, old @sets, @sets) }
-  claim if succeeds {
-    every tile: Name {
-      has_tile(@sets, tile) == (has_tile(old @sets, tile) and not names.has(tile))
-    }
-  }
+  claim if succeeds { each_set_loses(names, old @sets, @sets) }
+  claim if succeeds { loses_only(names, old @sets, @sets) }
 
   var taken = Set<Name>()
   for at, name in names {
@@ -147,7 +149,7 @@ fn Editor.take_out(edit self, names: [Name]) {
 
   spec before = @sets
   for at, edit set in @sets {
-    invariant lacks_only(names, before[..at], @sets[..at])
+    invariant each_set_loses(names, before[..at], @sets[..at])
     invariant @sets[at..] == before[at..]
 
     proof filter_same(set.tiles, tile => not taken.has(tile), tile => not names.has(tile))
@@ -162,6 +164,7 @@ fn Editor.move(edit self, names: List<Name>, place: Place) {
   claim succeeds == is_allowed(:move(names, place), old @sets)
   claim if succeeds { leads_to(:move(names, place), old @sets, @sets) }
   claim if succeeds { @is_sound() and @removals == old @removals }
+  claim if succeeds { keeps_tiles(old @sets, @sets) }
 
   if place is :beside(_, anchor) and names.has(anchor) { fail EditError.named_twice(anchor) }
   @take_out(names)
@@ -171,7 +174,8 @@ fn Editor.move(edit self, names: List<Name>, place: Place) {
 fn Editor.remove(edit self, names: [Name], replacement: Replacement?, line: Int) {
   proved require @is_sound()
   claim succeeds == are_present(names, old @sets)
-  claim if succeeds { @is_sound() and lacks_only(names, old @sets, @sets) }
+  claim if succeeds { @is_sound() and each_set_loses(names, old @sets, @sets) }
+  claim if succeeds { loses_only(names, old @sets, @sets) }
   claim if succeeds {
     @removals == old @removals + removals_of(names, replacement, line)
   }
@@ -217,6 +221,7 @@ fn Editor.add_set(edit self, name: Name) {
   claim succeeds == is_allowed(:add_set(name), old @sets)
   claim if succeeds { leads_to(:add_set(name), old @sets, @sets) }
   claim if succeeds { @is_sound() and @removals == old @removals }
+  claim if succeeds { keeps_tiles(old @sets, @sets) }
 
   if @sets.any(set => set.name == name) { fail EditError.invalid_sets(:repeated_set(name)) }
   @sets.push(TileSet { name, tiles: [] })
@@ -227,6 +232,7 @@ fn Editor.move_set(edit self, name: Name, side: Side, anchor: Name) {
   claim succeeds == is_allowed(:move_set(name, side, anchor), old @sets)
   claim if succeeds { leads_to(:move_set(name, side, anchor), old @sets, @sets) }
   claim if succeeds { @is_sound() and @removals == old @removals }
+  claim if succeeds { keeps_tiles(old @sets, @sets) }
 
   if name == anchor { fail EditError.named_twice(name) }
   index = @find_set(name)
@@ -240,6 +246,7 @@ fn Editor.merge(edit self, from: Name, into: Name) {
   claim succeeds == is_allowed(:merge(from, into), old @sets)
   claim if succeeds { leads_to(:merge(from, into), old @sets, @sets) }
   claim if succeeds { @is_sound() and @removals == old @removals }
+  claim if succeeds { keeps_tiles(old @sets, @sets) }
 
   if from == into { fail EditError.named_twice(from) }
   index = @find_set(from)
@@ -260,6 +267,7 @@ fn Editor.remove_set(edit self, name: Name, line: Int) {
   }
 
   claim if succeeds { @is_sound() }
+  claim if succeeds { loses_only(tiles_in(old @sets, name), old @sets, @sets) }
 
   index = @find_set(name)
   @remove(@sets[index].tiles, none, line)
@@ -281,6 +289,29 @@ pub spec fn Editor.is_sound(self) -> Bool {
   are_apart(@sets) and every tile: Name { @tiles.has(tile) == has_tile(@sets, tile) }
 }
 
+// The removals name just the tiles that are gone, and each replacement is still there.
+pub spec fn accounts_for(removals: [Removal], before: [TileSet], after: [TileSet]) -> Bool {
+  (every tile: Name {
+    (has_tile(before, tile) and not has_tile(after, tile))
+      == any removal in removals { removal.tile == tile }
+  })
+    and every removal in removals {
+      if removal.replacement is some(:tile(other, _)) { has_tile(after, other) }
+    }
+}
+
+spec fn keeps_tiles(before: [TileSet], after: [TileSet]) -> Bool {
+  every tile: Name {
+    if has_tile(before, tile) { has_tile(after, tile) }
+  }
+}
+
+spec fn loses_only(names: [Name], before: [TileSet], after: [TileSet]) -> Bool {
+  every tile: Name {
+    has_tile(after, tile) == (has_tile(before, tile) and not names.has(tile))
+  }
+}
+
 spec fn are_apart(sets: [TileSet]) -> Bool {
   every i in 0..sets.size {
     sets[i].tiles.all_distinct(tile => tile) and every j in 0..sets.size {
@@ -291,7 +322,7 @@ spec fn are_apart(sets: [TileSet]) -> Bool {
   }
 }
 
-spec fn lacks_only(names: [Name], before: [TileSet], after: [TileSet]) -> Bool {
+spec fn each_set_loses(names: [Name], before: [TileSet], after: [TileSet]) -> Bool {
   after.size == before.size and every index, set in before {
     after[index].name == set.name and after[index].tiles == all_but(set.tiles, names)
   }

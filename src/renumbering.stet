@@ -5,7 +5,7 @@ import ./cell { Cell, Number, empty, max_number, number_of, orientation_of, pack
 import ./edits { Removal }
 import ./level { Layer, Level, Placed, cell_at }
 import ./orientation { Orientation, Point, upright }
-import ./sight { Sight, seen, wanted }
+import ./sight { Sight, all_have_a_picture, seen, wanted }
 import ./tiles { Catalog, Name }
 
 // Why a cell can't be rewritten.
@@ -31,18 +31,23 @@ pub type Renumbering {
     }
   }
 
-// Every tile of `before` has to be in `after`, or among the removals, and so does each replacement.
 pub fn Renumbering.new(
   take before: Catalog,
   take after: Catalog,
   removals: [Removal],
 ) -> Renumbering {
+  proved require all_have_a_picture(before.names, removals, after.sets)
   claim identical(result.before, old before) and identical(result.after, old after)
   claim result.removals == removals
 
   removed = fates_of_removed_tiles(removals)
   var fates = List<Fate<Number>>()
-  for name in before.names { fates.push(numbered(fate_of(name, removed), after)) }
+  for name in before.names {
+    prove named_sight(fate_of(name, removed), Point { x: 0, y: 0 })
+      == wanted(:picture(name, Point { x: 0, y: 0 }), removals)
+    fates.push(numbered(fate_of(name, removed), after))
+  }
+
   Renumbering { before, after, removals, fates }
 }
 
@@ -78,6 +83,8 @@ fn turned(take fate: Fate<Name>, next: Orientation) -> Fate<Name> {
 }
 
 fn numbered(fate: Fate<Name>, catalog: Catalog) -> Fate<Number> {
+  proved require if fate is :tile(name, _) { catalog.names.has(name) }
+  claim never panics
   claim if result is :tile(number, _) { 1 <= number <= catalog.names.size }
   claim every point: Point {
     numbered_sight(result, catalog, point) == named_sight(fate, point)

@@ -2,9 +2,10 @@
 // point of the screen back to a point of a tile's picture, and so never combines two orientations.
 
 import ./cell { Cell, number_of, orientation_of }
-import ./edits { Removal }
+import ./edits { Removal, accounts_for }
+import ./intent { has_tile }
 import ./orientation { Point }
-import ./tiles { Catalog, Name }
+import ./tiles { Catalog, Name, TileSet }
 
 pub spec type Sight =
   | blank
@@ -39,5 +40,64 @@ pub spec fn after_removal(sight: Sight, removal: Removal) -> Sight {
     none => :lost
     some(:empty) => :blank
     some(:tile(other, orientation)) => :picture(other, orientation.source_of(point))
+  }
+}
+
+// Whatever picture these tiles' cells are to show after the removals, the sets have it.
+pub spec fn all_have_a_picture(tiles: [Name], removals: [Removal], sets: [TileSet]) -> Bool {
+  opaque
+  every tile in tiles {
+    every point: Point { is_in(wanted(:picture(tile, point), removals), sets) }
+  }
+}
+
+spec fn is_in(sight: Sight, sets: [TileSet]) -> Bool {
+  if sight is :picture(tile, _) { has_tile(sets, tile) } else { true }
+}
+
+// That stays true through one more change.
+pub proof fn pictures_remain(
+  tiles: [Name],
+  earlier: [Removal],
+  removals: [Removal],
+  before: [TileSet],
+  after: [TileSet],
+) {
+  require all_have_a_picture(tiles, earlier, before)
+  require earlier.size <= removals.size, removals[..earlier.size] == earlier
+  require accounts_for(removals[earlier.size..], before, after)
+  claim all_have_a_picture(tiles, removals, after)
+
+  latest = removals[earlier.size..]
+  prove removals == earlier + latest
+  prove every tile in tiles {
+    every point: Point { is_in(wanted(:picture(tile, point), removals), after) }
+  } by {
+    wanted_in_two_parts(:picture(tile, point), earlier, latest)
+    ends_in_the_sets(wanted(:picture(tile, point), earlier), latest, after)
+  }
+}
+
+proof fn wanted_in_two_parts(sight: Sight, earlier: [Removal], later: [Removal]) {
+  claim wanted(sight, earlier + later) == wanted(wanted(sight, earlier), later)
+
+  if earlier.first() is some(first) {
+    wanted_in_two_parts(after_removal(sight, first), earlier[1..], later)
+  }
+}
+
+proof fn ends_in_the_sets(sight: Sight, removals: [Removal], sets: [TileSet]) {
+  require if sight is :picture(tile, _) {
+    has_tile(sets, tile) or any removal in removals { removal.tile == tile }
+  }
+
+  require every removal in removals {
+    if removal.replacement is some(:tile(other, _)) { has_tile(sets, other) }
+  }
+
+  claim is_in(wanted(sight, removals), sets)
+
+  if removals.first() is some(first) {
+    ends_in_the_sets(after_removal(sight, first), removals[1..], sets)
   }
 }

@@ -31,7 +31,7 @@ proof fn inserting_keeps_sets_apart(
 }
 
 proof fn taking_out_keeps_sets_apart(before: [TileSet], after: [TileSet], names: [Name]) {
-  require are_apart(before), lacks_only(names, before, after)
+  require are_apart(before), each_set_loses(names, before, after)
   claim are_apart(after)
   claim every tile: Name {
     has_tile(after, tile) == (has_tile(before, tile) and not names.has(tile))
