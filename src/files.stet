@@ -23,7 +23,7 @@ pub data Failure { reason: Reason, message: Text }
 
 pub fn refusal(message: Str) -> Failure { Failure { reason: :refused, message } }
 
-fn read(file: cli.File) -> List<u8> {
+fn read_input(file: cli.File) -> List<u8> {
   io.read(file.path()) catch e {
     fail Failure { reason: :read_failed, message: "{file.text()}: {e.reason}" }
   }
@@ -31,14 +31,14 @@ fn read(file: cli.File) -> List<u8> {
 
 // Reads a text file, and returns what `parse` makes of it.
 pub fn parse_text<T: Owned>(file: cli.File, parse: fn(Str) -> T fails Mistake) -> T {
-  text = read(file).into_text() else fail refusal("{file.text()}: this isn't UTF-8 text")
+  text = read_input(file).into_text() else fail refusal("{file.text()}: this isn't UTF-8 text")
   parse(text) catch mistake {
     fail refusal("{file.text()}:{mistake.line}: {mistake.message}")
   }
 }
 
 fn load_level(file: cli.File) -> NamedLevel {
-  contents = read(file)
+  contents = read_input(file)
   level = level_file.decode(contents) catch damage {
     fail refusal("{file.text()}: {damage.message}")
   }
@@ -48,6 +48,7 @@ fn load_level(file: cli.File) -> NamedLevel {
 
 pub fn load_game(level_files: [cli.File]) -> Game {
   require not level_files.is_empty()
+  claim if succeeds { result.levels.size == level_files.size }
 
   levels = level_files.map(file => load_level(file))
   Game(levels) catch problem { fail refusal(problem.message()) }
@@ -55,6 +56,15 @@ pub fn load_game(level_files: [cli.File]) -> Game {
 
 // Saves a level whole or not at all, unless that would overwrite one of its sources.
 pub fn save_level(level: Level, out: cli.File, sources: [cli.File]) {
+  claim never uses files except [files.read, io.save]
+  claim before io.save(path, contents, _) {
+    path == out.path()
+      and contents == level_file.encode(level)
+      and every source in sources { io.is_same_file(source.path(), path) returned false }
+  }
+
+  claim if succeeds { io.save returned _ }
+
   {
     for source in sources {
       if io.is_same_file(source.path(), out.path()) {
@@ -71,6 +81,8 @@ pub fn save_level(level: Level, out: cli.File, sources: [cli.File]) {
 // Saves the levels in a new folder, which appears with all of them or not at all. Each file is
 // named by the last part of its level's name.
 pub fn save_levels(levels: [NamedLevel], folder: cli.File) {
+  claim before file_trees.save_tree_with(_, options, _) { not options.replace_target }
+
   options = system.TreeOptions {
     max_total_bytes: Size.largest(),
     mode: 0o666,

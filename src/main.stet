@@ -10,6 +10,9 @@ import ./renumbering { Renumbering }
 import ./report { NamedLevel }
 import ./sets_text
 
+// These two are the only ways to write a file, and each has claims that protect the inputs.
+claim never uses files except [files.read, files.save_level, files.save_levels]
+
 // Stores layered tile maps in binary, and renumbers their cells when the tile sets change.
 type Command =
   | build(Build)                // make a level file from the text of its tile sets and its layers
@@ -47,6 +50,14 @@ Rebase is cli.Cli {
 Show is cli.Cli { level as "LEVEL" }
 
 fn build(options: Build) {
+  // Both inputs are protected from being overwritten.
+  claim before files.save_level(_, out, sources) {
+    identical(out, options.out)
+      and sources.size == 2
+      and identical(sources[0], options.sets)
+      and identical(sources[1], options.layers)
+  }
+
   catalog = files.parse_text(options.sets, text => sets_text.parse(text))
   level = files.parse_text(options.layers, text => layers_text.parse(text, catalog))
   files.save_level(level, options.out, [options.sets, options.layers])
@@ -56,6 +67,32 @@ fn build(options: Build) {
 }
 
 fn rebase(options: Rebase) {
+  // The levels that were loaded are rewritten by what the change list made of their own sets.
+  claim before Game.rebased(game, renumbering, _) {
+    last files.load_game(given) returned loaded
+      and identical(given, options.levels)
+      and game.levels == loaded.levels
+      and last changes_text.apply(_, catalog) returned outcome
+      and catalog.sets == game.catalog.sets
+      and renumbering.after.sets == outcome.catalog.sets
+      and renumbering.removals == outcome.removals
+  }
+
+  // Nothing is saved unless every level was rewritten, and then they're all saved in one go.
+  claim before files.save_levels(levels, _) {
+    last Game.rebased returned some(updated) and levels == updated.levels
+  }
+
+  claim files.save_levels.calls.size <= 1
+  claim if succeeds { files.save_levels returned _ }
+
+  // The report is about the updated levels.
+  claim before print_report(game) {
+    last Game.rebased returned some(updated)
+      and game.levels == updated.levels
+      and game.catalog.sets == updated.catalog.sets
+  }
+
   new_names = options.levels.map(file => files.name_in(options.out, file.text()))
   require_distinct(new_names)
 

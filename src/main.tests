@@ -82,9 +82,10 @@ test "a failure names its file" with scenarios {
 
 test "build won't overwrite a source" with scenarios {
   with_cave(() => {
-    expect run_command("build sets.txt cave.txt -o ./cave.txt")
-      == stopped(2, "./cave.txt: --out is one of the inputs")
-    expect read_file("cave.txt") == cave_source
+    out = each("./cave.txt", "sets.txt")
+    expect run_command("build sets.txt cave.txt -o {out}")
+      == stopped(2, "{out}: --out is one of the inputs")
+    expect read_file("cave.txt") == cave_source and read_file("sets.txt") == sets_source
   })
 }
 
@@ -244,7 +245,13 @@ test "rebase never replaces a file" with scenarios {
     write_file("old/cave.lvl", read_file_bytes("cave.lvl") else panic("the cave was built"))
     expect run_command("rebase changes.txt old/cave.lvl -o old")
       == stopped(3, "old: it already exists, and --out needs a new or empty folder")
+    for input in ["old/cave.lvl", "changes.txt"] {
+      expect run_command("rebase changes.txt old/cave.lvl -o {input}")
+        == stopped(3, "{input}: it already exists, and --out needs a new or empty folder")
+    }
+
     expect read_file_bytes("old/cave.lvl") == read_file_bytes("cave.lvl")
+    expect read_file("changes.txt") == changes
     expect run_command("rebase changes.txt cave.lvl old/cave.lvl -o new")
       == stopped(2, "new/cave.lvl: two of the levels would get this name")
   })
