@@ -5,7 +5,7 @@ import server/scenarios {
 }
 import ./level { Grid, Level }
 import ./level_file
-import ./model { Flip, Model, Step, Tile }
+import ./model { Flips, Model, Step, Tile }
 import ./tiles { TileSet }
 
 const sets_source = "terrain: grass ramp_up ramp_down lava\nprops: torch chest\n"
@@ -291,11 +291,11 @@ fn packed_row(file: Str, width: Int) -> List<Int> {
 }
 
 test "a rebase agrees with a model that redraws every cell" (
-  cells: List<(Tile, Flip?, Flip?)>,
+  cells: List<(Tile, Flips)>,
   steps: List<Step>,
 ) with scenarios {
-  var model = Model {}, row = model.add_cell(:a, none, none)
-  for (tile, first, second) in cells { row.add(" {model.add_cell(tile, first, second)}") }
+  var model = Model {}, row = model.add_cell(:a, [])
+  for (tile, flips) in cells { row.add(" {model.add_cell(tile, flips)}") }
   old_sets = model.sets_text()
   level = "size {model.cells.size} 1\nlayer l\nrow {row}"
   var change_list = ""
@@ -313,6 +313,8 @@ test "a rebase agrees with a model that redraws every cell" (
     } else {
       expect rebased.stdout.ends_with("{model.unused_report()}unresolved cells: 0\n")
       expect packed_row("new/l.lvl", model.cells.size).map(cell => model.draw(cell)) == model.cells
+      expect sets_text.parse(run_command("sets new/l.lvl").stdout).sets
+        == sets_text.parse(model.sets_text()).sets
     }
   })
 }
