@@ -5,7 +5,7 @@ import server/scenarios {
 }
 import ./level { Grid, Level }
 import ./level_file
-import ./model { Flips, Model, Step, Tile }
+import ./model { LevelPlan, Model, Step }
 import ./tiles { TileSet }
 
 const sets_source = "terrain: grass ramp_up ramp_down lava\nprops: torch chest\n"
@@ -278,43 +278,53 @@ test "two rebases into one folder don't mix their levels" with scenarios {
   })
 }
 
-// Returns the packed numbers of a level that has one row.
-fn packed_row(file: Str, width: Int) -> List<Int> {
-  var row = List.filled(width, 0)
-  for line in run_command("show --numbers {file}").stdout.lines() {
-    numbers = line.words().filter_map(word => word.to_int())
-    if line.starts_with("row ") { row = numbers }
-    if line.starts_with("at ") { row[numbers[0]] = numbers[2] }
-  }
+type LevelPlans = List<LevelPlan> where 1 <= it.size <= 3
 
-  row
-}
+// Builds some levels and rebases them, and expects every byte that's written to be the model's.
+fn compare_with_model(plans: [LevelPlan], steps: [Step], may_lose_cells: Bool) {
+  scenarios.run(main, autostart: false, () => {
+    var model = Model {}
+    write_file("sets", model.sets_text())
+    for index, plan in plans {
+      write_file("layers", model.add_level("{index}.lvl", plan))
+      expect run_command("build sets layers -o {index}.lvl").exit_code == 0
+    }
 
-test "a rebase agrees with a model that redraws every cell" (
-  cells: List<(Tile, Flips)>,
-  steps: List<Step>,
-) with scenarios {
-  var model = Model {}, row = model.add_cell(:a, [])
-  for (tile, flips) in cells { row.add(" {model.add_cell(tile, flips)}") }
-  old_sets = model.sets_text()
-  level = "size {model.cells.size} 1\nlayer l\nrow {row}"
-  var change_list = ""
-  for step in steps {
-    if model.take_step(step) is some(line) { change_list.add("{line}\n") }
-  }
+    original = copy model
+    for step in steps {
+      var next = copy model
+      next.take_step(step)
+      if may_lose_cells or next.objections().is_empty() { model = next }
+    }
 
-  sources: [(Str, [u8])] = [("sets", old_sets), ("level", level), ("changes", change_list)]
-  scenarios.run(main, autostart: false, files: sources, () => {
-    expect run_command("build sets level -o l.lvl").exit_code == 0
-    rebased = run_command("rebase changes l.lvl -o new")
-    if model.cells.has(:lost) {
-      expect rebased.exit_code == 1 and rebased.stderr.contains("needs a replacement")
-      expect read_file_bytes("new/l.lvl") is none
+    write_file("changes", model.changes.join("\n"))
+    names = model.levels.map(level => copy level.name)
+    rebased = run_command("rebase changes {names.join(" ")} -o new")
+    if model.objections().is_empty() {
+      expect rebased == CommandResult { stdout: model.report("new") }
+      for level in model.levels {
+        expect read_file_bytes("new/{level.name}") == model.file_of(level)
+      }
+
+      expect run_command("report new/{names.join(" new/")}") == rebased
     } else {
-      expect rebased.stdout.ends_with("{model.unused_report()}unresolved cells: 0\n")
-      expect packed_row("new/l.lvl", model.cells.size).map(cell => model.draw(cell)) == model.cells
-      expect sets_text.parse(run_command("sets new/l.lvl").stdout).sets
-        == sets_text.parse(model.sets_text()).sets
+      expect rebased == stopped(1, "{model.objections()}No level was written.")
+      for name in names { expect read_file_bytes("new/{name}") is none }
+    }
+
+    for level in original.levels {
+      expect read_file_bytes(level.name) == original.file_of(level)
     }
   })
+}
+
+test "a rebase agrees with a model that redraws every cell" (plans: LevelPlans, steps: List<Step>)
+    with scenarios {
+  compare_with_model(plans, steps, may_lose_cells: true)
+}
+
+// Most long lists remove a used tile, so this leaves those steps out.
+test "a rebase that loses no cell agrees with the model" (plans: LevelPlans, steps: List<Step>)
+    with scenarios {
+  compare_with_model(plans, steps, may_lose_cells: false)
 }

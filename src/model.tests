@@ -1,5 +1,8 @@
 // A slow and obvious model of a rebase. It makes each change to every cell at once, by moving the
-// corners of pictures around, and it calls none of the program's code.
+// corners of pictures around, and it calls none of the program's code. It writes its own level
+// files and reports, as README.md describes them.
+
+import crc
 
 pub type Tile = a | b | c | d | e | f | g | h
 pub type SetName = w | x | y | z
@@ -19,6 +22,13 @@ pub type Step =
   | move_set(SetName, Side, SetName)
   | merge(SetName, SetName)
   | remove_set(SetName)
+
+// What a designer drew. The model starts with six tiles, so the numbers above 6 are unresolved.
+type CellNumber = Int where 0 <= it <= 8
+type Length = Int where 1 <= it <= 4
+pub data CellPlan { number: CellNumber, flips: Flips, is_packed: Bool }
+pub data LayerPlan { cells: List<CellPlan>, has_rows: Bool } where cells.size <= 16
+pub data LevelPlan { width: Length, height: Length, layers: List<LayerPlan> } where layers.size <= 3
 
 // Which of a tile's corners is seen at the top left, top right, bottom left and bottom right.
 type Corners = List<Int>
@@ -43,37 +53,82 @@ fn corners_after(flips: [Flip]) -> Corners {
   corners
 }
 
-pub type Picture = blank | of(Tile, Corners) | lost
+type Picture =
+  | nothing(Corners)  // The number 0, whose flips are kept.
+  | of(Tile, Corners)
+  | unresolved(past_last_tile: Int, Corners)
+  | lost(line: Int, Tile)
+
+const blank: Picture = :nothing(unturned)
+
+// Each layer has a picture for every position. Layers are named l0, l1 and so on.
+pub data Drawing { name: Text, width: Int, height: Int, layers: List<List<Picture>> }
 
 pub data Model {
   sets: List<(SetName, List<Tile>)> = [(:x, [:a, :b, :c]), (:y, [:d, :e]), (:z, [:f])],
-  cells: List<Picture> = [],
+  levels: List<Drawing> = [],
+  changes: List<Text> = [],
 }
 
 pub fn Model.sets_text(self) -> Text {
   @sets.map(((name, tiles)) => "{name}: {words(tiles)}\n").join("")
 }
 
-pub fn Model.tiles(self) -> List<Tile> { @sets.flat_map(((_, tiles)) => copy tiles) }
+fn Model.tiles(self) -> List<Tile> { @sets.flat_map(((_, tiles)) => copy tiles) }
 
-// Adds a cell, which is blank if there's no such tile, and returns its word for the level's text.
-pub fn Model.add_cell(edit self, tile: Tile, flips: [Flip]) -> Text {
-  if not @tiles().has(tile) {
-    @cells.push(:blank)
-    return "."
+// ## Drawing
+
+// Adds a level, and returns its text. A layer's cells fill it from the top left.
+pub fn Model.add_level(edit self, name: Str, plan: LevelPlan) -> Text {
+  var text = "size {plan.width} {plan.height}\n", layers = List<List<Picture>>()
+  for index, layer in plan.layers {
+    var pictures = List.filled(plan.width * plan.height, blank)
+    var cell_words = List.filled(pictures.size, copy ".")
+    for position, cell in layer.cells.first_items(pictures.size) {
+      pictures[position] = @picture_of(cell)
+      cell_words[position] = @word_for(cell)
+    }
+
+    text.add("layer l{index}\n")
+    for y, row in cell_words.chunks(plan.width).list() {
+      text.add("{if layer.has_rows { "row" } else { "at 0 {y}" }} {row.join(" ")}\n")
+    }
+
+    layers.push(pictures)
   }
 
-  @cells.push(:of(tile, corners_after(flips)))
-  "{tile}{suffix(flips)}"
+  @levels.push(Drawing { name, width: plan.width, height: plan.height, layers })
+  text
 }
+
+fn Model.picture_of(self, cell: CellPlan) -> Picture {
+  corners = corners_after(cell.flips)
+  if cell.number == 0 { return :nothing(corners) }
+  tile = @tiles().get(cell.number - 1) else return :unresolved(cell.number - @tiles().size, corners)
+  :of(tile, corners)
+}
+
+fn Model.word_for(self, cell: CellPlan) -> Text {
+  picture = @picture_of(cell)
+  if cell.is_packed { return "{@packed(picture)}" }
+  if picture is :of(tile, _) { return "{tile}{suffix(cell.flips)}" }
+  "{cell.number}{suffix(cell.flips)}"
+}
+
+// ## Changes
 
 fn suffix(flips: [Flip]) -> Text { flips.map(flip => ":{flip}").join("") }
 
 fn words(tiles: [Tile]) -> Text { tiles.map(tile => "{tile}").join(" ") }
 
-// Makes a change and returns its line for the change list, or returns none if it's invalid. Of
-// several tiles, it leaves out those that would make it invalid.
-pub fn Model.take_step(edit self, step: Step) -> Text? {
+// Makes a change and adds it to the list, unless it's invalid.
+pub fn Model.take_step(edit self, step: Step) {
+  if @make(step, @changes.size + 1) is some(change) { @changes.push(change) }
+}
+
+// Makes a change and returns its text, or returns none if it's invalid. Of several tiles, it leaves
+// out those that would make it invalid.
+fn Model.make(edit self, step: Step, line: Int) -> Text? {
   tiles = @tiles()
   match step {
     :add(named, place) if @has_place(place) => {
@@ -89,11 +144,11 @@ pub fn Model.take_step(edit self, step: Step) -> Text? {
     }
     :remove(named) => {
       removed = try usable(named, tile => tiles.has(tile))
-      for tile in removed { @redraw(tile, _ => :lost) }
+      for tile in removed { @redraw(tile, _ => :lost(line, tile)) }
       "remove {words(removed)}"
     }
     :erase(tile) if tiles.has(tile) => {
-      @redraw(tile, _ => :blank)
+      @redraw(tile, _ => blank)
       "replace {tile} with ."
     }
     :replace(tile, other, flips) if tile != other and tiles.has(tile) and tiles.has(other) => {
@@ -118,7 +173,7 @@ pub fn Model.take_step(edit self, step: Step) -> Text? {
     }
     :remove_set(set) => {
       (_, removed) = @sets.remove(try @find_set(set))
-      for tile in removed { @redraw(tile, _ => :lost) }
+      for tile in removed { @redraw(tile, _ => :lost(line, tile)) }
       "remove-set {set}"
     }
     else => none
@@ -174,27 +229,135 @@ fn Model.take_out(edit self, tile: Tile) {
 // Removes a tile, and gives each of its cells a new picture.
 fn Model.redraw(edit self, tile: Tile, picture: fn(Corners) -> Picture) {
   @take_out(tile)
-  for edit cell in @cells {
-    if cell is :of(shown, corners) and shown == tile { cell = picture(corners) }
+  for edit level in @levels {
+    for edit layer in level.layers {
+      for edit cell in layer {
+        if cell is :of(shown, corners) and shown == tile { cell = picture(corners) }
+      }
+    }
   }
 }
 
-// Returns what a game would draw for a packed number.
-pub fn Model.draw(self, packed: Int) -> Picture {
-  if packed == 0 { return :blank }
-  var corners = unturned
-  if packed / 0x2000_0000 % 2 == 1 { corners = flipped(corners, :d) }
-  if packed / 0x8000_0000 % 2 == 1 { corners = flipped(corners, :h) }
-  if packed / 0x4000_0000 % 2 == 1 { corners = flipped(corners, :v) }
-  :of(@tiles()[packed % 0x2000_0000 - 1], corners)
+// ## Level files
+
+// Returns the number from which a game would draw a picture.
+fn Model.packed(self, picture: Picture) -> Int {
+  match picture {
+    :nothing(corners) => flip_bits(corners)
+    :of(tile, corners) =>
+      (@tiles().find(tile) else panic("it was redrawn")) + 1 + flip_bits(corners)
+    :unresolved(past_last_tile, corners) => @tiles().size + past_last_tile + flip_bits(corners)
+    :lost(_, _) => panic("a level with a lost cell isn't written")
+  }
 }
 
-pub fn Model.unused_report(self) -> Text {
-  unused = @tiles().filter(tile => not @cells.any(cell => cell is :of(shown, _) and shown == tile))
+// Tries each setting of the three bits, in the way that a game draws them.
+fn flip_bits(wanted: Corners) -> Int {
+  for bits in 0..8 {
+    var corners = unturned
+    if bits % 2 == 1 { corners = flipped(corners, :d) }
+    if bits / 4 == 1 { corners = flipped(corners, :h) }
+    if bits / 2 % 2 == 1 { corners = flipped(corners, :v) }
+    if corners == wanted { return bits * 0x2000_0000 }
+  }
+
+  panic("there are only eight ways to lay a tile")
+}
+
+// Writes out both forms of a layer, and returns the shorter one's name and its words.
+fn Model.stored(self, layer: [Picture]) -> (Text, List<Int>) {
+  dense = layer.map(picture => @packed(picture))
+  var sparse: List<Int> = [dense.count(cell => cell != 0)]
+  for position, cell in dense {
+    if cell != 0 { sparse.extend([position, cell]) }
+  }
+
+  if sparse.size < dense.size { ("sparse", sparse) } else { ("dense", dense) }
+}
+
+// Every count here is small enough to take one byte.
+pub fn Model.file_of(self, level: Drawing) -> List<u8> {
+  var file = concat(["TLVL", [1, u8(@sets.size)]])
+  for (set, tiles) in @sets {
+    file.extend(concat([[1], "{set}", [u8(tiles.size)]]))
+    for tile in tiles { file.extend(concat([[1], "{tile}"])) }
+  }
+
+  file.put_le32(u32(level.width))
+  file.put_le32(u32(level.height))
+  file.push(u8(level.layers.size))
+  for index, layer in level.layers {
+    (form, numbers) = @stored(layer)
+    file.extend(concat([[2], "l{index}", [if form == "dense" { 0 } else { 1 }]]))
+    for number in numbers { file.put_le32(u32(number)) }
+  }
+
+  file.put_le32(crc.crc32(0, file))
+  file
+}
+
+// ## Reports
+
+fn Drawing.pictures(self) -> List<Picture> { @layers.flat_map(layer => copy layer) }
+
+// Returns where one of `pictures()` is.
+fn Drawing.location(self, index: Int) -> Text {
+  layer = index / (@width * @height)
+  "{@name}, layer l{layer}, at {index % @width} {index / @width % @height}"
+}
+
+// The report on the levels, once they're in a folder.
+pub fn Model.report(self, folder: Str) -> Text {
+  var text = ""
+  for level in @levels {
+    for index, layer in level.layers {
+      (form, numbers) = @stored(layer)
+      text.add("{folder}/{level.name}: layer l{index} is {form}, {4 * numbers.size} bytes\n")
+    }
+  }
+
+  "{text}{@unused_report()}{@unresolved_report(folder)}"
+}
+
+fn Model.unused_report(self) -> Text {
+  cells = @levels.flat_map(level => level.pictures())
+  unused = @tiles().filter(tile => not cells.any(cell => cell is :of(shown, _) and shown == tile))
   var text = "unused tiles: {unused.size}\n"
-  for (name, tiles) in @sets {
-    names = tiles.filter(tile => unused.has(tile)).map(tile => "{tile}")
-    if not names.is_empty() { text.add("  {name}: {names.join(" ")}\n") }
+  for (set, tiles) in @sets {
+    listed = tiles.filter(tile => unused.has(tile))
+    if not listed.is_empty() { text.add("  {set}: {words(listed)}\n") }
+  }
+
+  text
+}
+
+fn Model.unresolved_report(self, folder: Str) -> Text {
+  var lines = List<Text>()
+  for level in @levels {
+    for index, picture in level.pictures() {
+      :unresolved(past_last_tile, _) = picture else continue
+      number = @tiles().size + past_last_tile
+      lines.push("  {folder}/{level.location(index)}: no tile has number {number}\n")
+    }
+  }
+
+  "unresolved cells: {lines.size}\n{lines.join("")}"
+}
+
+// Returns a line for each removal that has lost cells, in each level.
+pub fn Model.objections(self) -> Text {
+  var text = ""
+  for level in @levels {
+    pictures = level.pictures()
+    for index, picture in pictures {
+      if picture is :lost(line, tile) and not pictures[..index].has(picture) {
+        count = pictures.count(other => other == picture)
+        text.add("changes:{line}: {tile} needs a replacement, for {count} ")
+        text.add(
+          "{if count == 1 { "cell" } else { "cells" }}, starting in {level.location(index)}\n"
+        )
+      }
+    }
   }
 
   text
