@@ -2,9 +2,9 @@
 
 import ./edits { Change, Editor, Place, Removal, Replacement, Side, accounts_for }
 import ./intent { is_allowed, leads_to, wanted_removals }
-import ./lines { Line, Mistake, each_line }
+import ./lines { Line, Mistake, all_lines }
 import ./sight { all_have_a_picture, pictures_remain }
-import ./tiles { Catalog, Name }
+import ./tiles { Catalog, Name, TileSet }
 
 // What a list of changes comes to: the new sets, and the tiles that were removed on the way.
 pub data Outcome { catalog: Catalog, removals: List<Removal> }
@@ -15,16 +15,27 @@ pub fn apply(text: Str, catalog: Catalog) -> Outcome {
     all_have_a_picture(catalog.names, result.removals, result.catalog.sets)
   }
 
+  // Every line's change is made, once and in order, and nothing else is.
+  claim if succeeds {
+    any history: History {
+      history.follows(all_lines(text), catalog.sets, result.catalog.sets, result.removals)
+    }
+  }
+
+  lines = all_lines(text)
   var editor = Editor(catalog), last_line = 1
-  each_line(text, line => {
+  spec var history = History { stages: [stage_of(editor)] }
+  for index, line in lines {
     invariant editor.is_sound()
     invariant all_have_a_picture(catalog.names, editor.removals, editor.sets)
+    invariant history.follows(lines[..index], catalog.sets, editor.sets, editor.removals)
 
     last_line = line.number
     spec before = editor
     make_change(edit editor, line)
+    spec history = History { stages: history.stages + [stage_of(editor)] }
     proof pictures_remain(catalog.names, before.removals, editor.removals, before.sets, editor.sets)
-  })
+  }
 
   new_catalog = Catalog(editor.sets) catch problem {
     fail Mistake { line: last_line, message: problem.message() }
@@ -37,12 +48,7 @@ pub fn apply(text: Str, catalog: Catalog) -> Outcome {
 fn make_change(edit editor: Editor, line: Line) {
   proved require editor.is_sound()
   claim succeeds == (parse_change(line) returns asked and is_allowed(asked, old editor.sets))
-  claim if succeeds {
-    parse_change(line) returns asked
-      and leads_to(asked, old editor.sets, editor.sets)
-      and editor.removals
-        == old editor.removals + wanted_removals(asked, old editor.sets, line.number)
-  }
+  claim if succeeds { is_step(line, stage_of(old editor), stage_of(editor)) }
 
   claim if succeeds { editor.is_sound() }
   claim if succeeds {
@@ -102,4 +108,35 @@ fn parse_replacement(line: Line, word: Str) -> Replacement {
   if word == "." { return :empty }
   (tile, orientation) = line.split_turns(word)
   :tile(line.name(tile), orientation)
+}
+
+// ## The terms of the claims
+
+// Where things stand between two lines.
+spec data Stage { sets: List<TileSet>, removals: List<Removal> }
+
+spec fn stage_of(editor: Editor) -> Stage { Stage { sets: editor.sets, removals: editor.removals } }
+
+spec data History { stages: List<Stage> }
+
+// Whether each line leads from one stage to the next, from `start` to these sets and removals.
+spec fn History.follows(
+  self,
+  lines: [Line],
+  start: [TileSet],
+  sets: [TileSet],
+  removals: [Removal],
+) -> Bool {
+  @stages.size == lines.size + 1
+    and @stages[0] == Stage { sets: start, removals: [] }
+    and @stages[lines.size] == Stage { sets, removals }
+    and every index, line in lines { is_step(line, @stages[index], @stages[index + 1]) }
+}
+
+spec fn is_step(line: Line, before: Stage, after: Stage) -> Bool {
+  opaque
+  parse_change(line) returns asked
+    and is_allowed(asked, before.sets)
+    and leads_to(asked, before.sets, after.sets)
+    and after.removals == before.removals + wanted_removals(asked, before.sets, line.number)
 }

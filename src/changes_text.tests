@@ -36,6 +36,12 @@ test "each tile that leaves is recorded, with its replacement" {
   ]
 }
 
+test "comments and blank lines are skipped, but counted" {
+  changes = "\u{feff}remove a  # b\r\n\r\n# remove c\r\nremove d"
+  expect outcome_of(changes).removals.map(removal => removal.line) == [1, 4]
+  expect result_of(changes) == "x(b c) y() z(e f)"
+}
+
 test "a change has to make sense at its point in the list" {
   expect result_of("remove a\nreplace b with a") == "2: there's no tile named a at this point"
   expect result_of(each("remove q", "move q to x", "add q after q", "replace q with a"))
@@ -58,4 +64,21 @@ test "a change in the wrong form says what the right one is" {
   expect result_of("move-set x to y") == "1: expected `move-set SET before|after SET`"
   expect result_of(each("add to x", "add m into x")).starts_with("1: expected `add TILE... to SET`")
   expect result_of("delete a").starts_with("1: expected add, move, remove")
+}
+
+test "a change with a wrong or an extra word isn't made in part" {
+  change = each(
+    "move a into y",
+    "remove",
+    "replace a by b",
+    "replace a b with c",
+    "replace a with b :h",
+    "add-set v w",
+    "move-set x after y z",
+    "merge x from y",
+    "merge x into y z",
+    "remove-set x y",
+  )
+
+  expect result_of(change).starts_with("1: expected `{change.cut(' ').0} ")
 }

@@ -10,10 +10,26 @@ pub type Line { pub readonly number: Int, pub readonly words: List<Str> }
 
 // Calls `handle` with each line that has any words.
 pub fn each_line<E>(text: Str, handle: fn(Line) fails E) {
-  for index, line in text.trim_prefix("\u{feff}").lines() {
-    words = line.cut('#').0.words().list()
-    if not words.is_empty() { handle(Line { number: index + 1, words }) }
+  for index, source in without_mark(text).lines() {
+    if line_at(index, source) is some(line) { handle(line) }
   }
+}
+
+// Returns the same lines all at once, which takes more memory.
+pub fn all_lines(text: Str) -> List<Line> {
+  var found = List<Line>()
+  for index, source in without_mark(text).lines() {
+    if line_at(index, source) is some(line) { found.push(line) }
+  }
+
+  found
+}
+
+fn without_mark(text: Str) -> Str { text.trim_prefix("\u{feff}") }
+
+fn line_at(index: Int, source: Str) -> Line? {
+  words = source.cut('#').0.words().list()
+  if words.is_empty() { none } else { Line { number: index + 1, words } }
 }
 
 pub fn Line.mistake(self, message: Str) -> Mistake { Mistake { line: @number, message } }
