@@ -38,6 +38,8 @@ pub fn parse_text<T: Owned>(file: cli.File, parse: fn(Str) -> T fails Mistake) -
 }
 
 fn load_level(file: cli.File) -> NamedLevel {
+  claim if succeeds { is_loaded(file, result) }
+
   contents = read_input(file)
   level = level_file.decode(contents) catch damage {
     fail refusal("{file.text()}: {damage.message}")
@@ -48,7 +50,10 @@ fn load_level(file: cli.File) -> NamedLevel {
 
 pub fn load_game(level_files: [cli.File]) -> Game {
   require not level_files.is_empty()
-  claim if succeeds { result.levels.size == level_files.size }
+  claim if succeeds {
+    result.levels.size == level_files.size
+      and every index, file in level_files { is_loaded(file, result.levels[index]) }
+  }
 
   levels = level_files.map(file => load_level(file))
   Game(levels) catch problem { fail refusal(problem.message()) }
@@ -114,7 +119,18 @@ pub fn name_in(folder: cli.File, level_name: Str) -> Text {
 fn file_name(path: Str) -> Str { path.cut_last('/').1 else path }
 
 pub fn print(text: Str) {
+  claim if succeeds { io.printed() == text.bytes }
+
   io.with_stdout(add => add(text)) catch e {
     fail Failure { reason: :write_failed, message: "the output is incomplete: {e.reason}" }
+  }
+}
+
+// ## The terms of the claims
+
+// Whether a level is what was read from this file, under the file's name.
+spec fn is_loaded(file: cli.File, named: NamedLevel) -> Bool {
+  named.name == file.text() and any io.read(path, _) returned contents {
+    path == file.path() and level_file.decode(contents) returns level and level == named.level
   }
 }

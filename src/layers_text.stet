@@ -23,6 +23,8 @@ type Draft {
 }
 
 pub fn parse(text: Str, catalog: Catalog) -> Level {
+  claim if succeeds { result.sets == catalog.sets }
+
   var size: Grid? = none, drafts = List<Draft>(), layer_names = Set<Text>()
   each_line(text, line => {
     grid = size else {

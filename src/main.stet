@@ -58,6 +58,17 @@ fn build(options: Build) {
       and identical(sources[1], options.layers)
   }
 
+  // The designer is told of the unresolved cells in the level that was saved.
+  claim if succeeds {
+    last files.save_level(saved, _, _) returned _
+      and last report.unresolved_cells(levels, catalog) returned text
+      and levels.size == 1
+      and levels[0].level == saved
+      and catalog.sets == saved.sets
+      and last files.print(printed) returned _
+      and printed == text
+  }
+
   catalog = files.parse_text(options.sets, text => sets_text.parse(text))
   level = files.parse_text(options.layers, text => layers_text.parse(text, catalog))
   files.save_level(level, options.out, [options.sets, options.layers])
@@ -86,7 +97,8 @@ fn rebase(options: Rebase) {
   claim files.save_levels.calls.size <= 1
   claim if succeeds { files.save_levels returned _ }
 
-  // The report is about the updated levels.
+  // There's a report, and it's about the updated levels.
+  claim if succeeds { print_report returned _ }
   claim before print_report(game) {
     last Game.rebased returned some(updated)
       and game.levels == updated.levels
@@ -128,6 +140,13 @@ fn show(options: Show) {
 }
 
 fn print_report(game: Game) {
+  claim if succeeds {
+    (any files.print(text) returned _ { text == report.unused_report(game.levels, game.catalog) })
+      and any files.print(text) returned _ {
+        text == report.unresolved_report(game.levels, game.catalog)
+      }
+  }
+
   for named in game.levels { files.print(report.storage(named)) }
   files.print(report.unused_tiles(game.levels, game.catalog))
   files.print(report.unresolved_cells(game.levels, game.catalog))
