@@ -53,8 +53,9 @@ test "a change has to make sense at its point in the list" {
 }
 
 test "a change can't refer to itself" {
-  expect result_of(each("remove a a", "move a b before a", "replace a with a:h"))
-    == "1: a is named twice in this change"
+  expect result_of(
+    each("remove a a", "move a b before a", "replace a with a", "replace a with a:h")
+  ) == "1: a is named twice in this change"
   expect result_of(each("merge x into x", "move-set x after x"))
     == "1: x is named twice in this change"
 }

@@ -20,9 +20,20 @@ test "a cell is a name or a packed number, with any turns" {
   expect cells_of("size 4 1\nlayer a\nrow 0 99 0x80000001:h 4294967295") == [0, 99, 1, 0xffff_ffff]
 }
 
+test "a packed number's own flips come before its turns" {
+  expect cells_of("size 2 1\nlayer a\nrow 0x80000002:r90 0xa0000002:h")
+    == [0xe000_0002, 0x2000_0002]
+}
+
 test "`at` lines come in any order, and run to the right" {
   expect cells_of("size 3 2\nlayer a\nat 1 1 grass ramp\nat 0 0 . torch") == [0, 3, 0, 0, 1, 2]
   expect cells_of("size 2 1\nlayer a") == [0, 0]
+}
+
+test "cells that are far apart are put in order" {
+  text = "size 65535 65537\nlayer a\nat 65534 65536 3\nat 1 1 2\nat 5 0 1"
+  expect parse(text, sample_catalog()).layers[0].cells.map(placed => (placed.position, placed.cell))
+    == [(5, 1), (65_536, 2), (0xffff_fffe, 3)]
 }
 
 test "each layer is printed in the form that it's stored in" {
@@ -64,18 +75,24 @@ test "mistakes in the size" {
 
 test "mistakes in a layer" {
   expect mistake_in("size 2 2\nrow . .") == "2: expected `layer NAME`"
+  expect mistake_in("size 1 3\nlayer a\nrow .\nrow .\nlayer b")
+    == "2: expected 3 rows in this layer, but found 2"
   for (lines, expected) in [
     ("layer a", "3: there's already a layer named a"),
+    ("layer b\nlayer a", "4: there's already a layer named a"),
     ("at 0 0", "3: expected `layer NAME`, `row CELL...` or `at X Y CELL...`"),
     ("row .", "3: expected 2 cells in this row, but found 1"),
+    ("row . . grass", "3: expected 2 cells in this row, but found 3"),
     ("row . .", "2: expected 2 rows in this layer, but found 1"),
     ("row . .\nrow . .\nrow . .", "5: this row is below the bottom of the level"),
     ("row . .\nat 0 0 grass", "4: a layer can't have both `row` and `at` lines"),
     ("at 1 0 grass grass", "3: this is outside the level, which is 2 by 2"),
+    ("at 0 0 . . grass", "3: this is outside the level, which is 2 by 2"),
     ("at 0 2 grass", "3: this is outside the level, which is 2 by 2"),
     ("at 0 0 . .\nat 1 0 grass", "4: the cell at 1 0 is already set"),
     ("at 0 0 lava", "3: there's no tile named `lava`"),
     ("at 0 0 4294967296", "3: `4294967296` isn't a 32-bit number"),
+    ("at 0 0 0x100000001", "3: `0x100000001` isn't a 32-bit number"),
     ("at 0 0 ramp:x", "3: `ramp:x` has an unknown flip: use h, v, d, r90, r180 or r270"),
   ] {
     expect mistake_in("size 2 2\nlayer a\n{lines}") == expected

@@ -51,6 +51,7 @@ test "a changed or missing byte is noticed" {
 
 test "a file with a good checksum still has to make sense" {
   expect decode("size 1 1") fails :not_a_level
+  expect decode(with_checksum(['T', 'L', 'V', 'L', 0])) fails :other_version
   expect decode(with_checksum(['T', 'L', 'V', 'L', 2])) fails :other_version
   expect decode(with_checksum(['T', 'L', 'V', 'L', 1, 1, 1, '#'])) fails :bad_name
   expect decode(file_of(0, 1, 0, [])) fails :bad_size
@@ -66,6 +67,8 @@ test "an invalid layer is refused" {
   expect decode(file_of(9, 9, 1, [2, 5, 1, 5, 2])) fails :bad_layer  // A position is repeated.
   expect decode(file_of(9, 9, 1, [1, 5, 0])) fails :bad_layer        // An empty cell is listed.
   expect decode(file_of(2, 1, 0, [0, 0])) fails :bad_layer           // Sparse would be smaller.
+  expect decode(file_of(2, 1, 1, [1, 0, 1])) fails :bad_layer        // Dense would be smaller.
+  expect decode(file_of(3, 1, 1, [1, 0, 1])) fails :bad_layer        // A tie is stored dense.
 }
 
 test "any body is read or refused, without a panic" (body: List<u8>) {

@@ -26,6 +26,10 @@ test "a mirrored replacement is combined with each cell's own flips" {
     == "b:h b b:r180 b:r270 b:d:r180 b:d b"
 }
 
+test "a replacement's flips are done from left to right" {
+  expect rebased("a b", "replace a with c:h:r90\nreplace b with c:r90:h") == "c:d:r180 c:d"
+}
+
 test "replacements are followed down a chain" {
   expect rebased("a b", "replace a with b:h\nreplace b with c:r90") == "c:d c:r90"
   expect rebased("a b c d c", "replace a with b:h\nreplace b with .") == ". . c d c"

@@ -8,6 +8,11 @@ test "tiles are numbered from 1, straight through the sets" {
   expect catalog.name_of(0) is none and catalog.name_of(5) is none
 }
 
+test "each tile goes in the set that was started last" {
+  expect parse("v: a w: x: b\nc y: d z:\ne f").sets.map(set => "{set.name}({set.tiles.join(" ")})")
+    == ["v(a)", "w()", "x(b c)", "y(d)", "z(e f)"]
+}
+
 test "the sets are printed with their numbers, and read back" {
   catalog = parse("letters: a b c d e f g h i spare: props: torch chest")
   text = format(catalog)
