@@ -227,6 +227,47 @@ test "removing used tiles lists them all, and writes no level" with scenarios {
   })
 }
 
+test "a used tile is found in the last cell of the last layer of the last level" with scenarios {
+  with_cave(() => {
+    _ = run_command("build sets.txt cave.txt -o twin.lvl")
+    write_file("far.txt", "size 3 2\nlayer a\nlayer b\nlayer c\nat 2 1 chest:d")
+    _ = run_command("build sets.txt far.txt -o far.lvl")
+    write_file("changes.txt", "remove chest")
+    expect run_command("rebase changes.txt cave.lvl twin.lvl far.lvl -o new") == stopped(1, """
+      changes.txt:1: chest needs a replacement, for 1 cell, starting in far.lvl, layer c, at 2 1
+      No level was written.
+      """)
+    expect read_file_bytes("new/cave.lvl") is none
+  })
+}
+
+test "one bad input stops the whole rebase" with scenarios {
+  with_cave(() => {
+    write_file("changes.txt", changes)
+    write_file("typo.txt", "{changes}remove chests")
+    expect run_command("rebase typo.txt cave.lvl -o new")
+      == stopped(1, "typo.txt:4: there's no tile named chests at this point")
+    expect run_command("rebase changes.txt cave.lvl cave.txt -o new")
+      == stopped(1, "cave.txt: this isn't a level file")
+    expect run_command("rebase changes.txt cave.lvl none.lvl -o new")
+      == stopped(2, "none.lvl: no such file or folder")
+    expect read_file_bytes("new/cave.lvl") is none
+  })
+}
+
+test "levels from any folder keep just their file names" with scenarios {
+  with_cave(() => {
+    cave = read_file_bytes("cave.lvl") else panic("the cave was built")
+    write_file("world/deep/pit.lvl", cave)
+    write_file("world/cave.lvl", cave)
+    write_file("changes.txt", "")
+    expect run_command("rebase changes.txt cave.lvl world/deep/pit.lvl world/cave.lvl -o new")
+      == stopped(2, "new/cave.lvl: two of the levels would get this name")
+    expect run_command("rebase changes.txt world/deep/pit.lvl -o new").exit_code == 0
+    expect read_file_bytes("new/pit.lvl") == cave
+  })
+}
+
 test "an unresolved number that can't shift is refused" with scenarios {
   with_cave(() => {
     write_file("far.txt", "size 1 1\nlayer a\nrow 0x1fffffff")

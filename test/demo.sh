@@ -35,3 +35,10 @@ cmp empty/cave.lvl updated/cave.lvl
 code=0
 "$PROGRAM" rebase demo/changes.txt cave.lvl -o . 2> /dev/null || code=$?
 [ "$code" = 3 ]
+
+# A report that can't be written isn't taken for a success.
+if [ -c /dev/full ]; then
+  code=0
+  "$PROGRAM" report cave.lvl > /dev/full 2> /dev/null || code=$?
+  [ "$code" = 3 ]
+fi
