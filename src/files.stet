@@ -86,7 +86,13 @@ pub fn save_level(level: Level, out: cli.File, sources: [cli.File]) {
 // Saves the levels in a new folder, which appears with all of them or not at all. Each file is
 // named by the last part of its level's name.
 pub fn save_levels(levels: [NamedLevel], folder: cli.File) {
-  claim before file_trees.save_tree_with(_, options, _) { not options.replace_target }
+  claim never uses files except [file_trees.save_tree_with, file_trees.TreeWriter.add_file]
+  claim before file_trees.save_tree_with(path, options, _) {
+    path == folder.path() and not options.replace_target
+  }
+
+  claim file_trees.save_tree_with.calls.size <= 1
+  claim if succeeds { file_trees.save_tree_with returned _ }
 
   options = system.TreeOptions {
     max_total_bytes: Size.largest(),
