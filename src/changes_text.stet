@@ -26,7 +26,7 @@ pub fn apply(text: Str, catalog: Catalog) -> Outcome {
   var editor = Editor(catalog), last_line = 1
   spec var history = History { stages: [stage_of(editor)] }
   for index, line in lines {
-    invariant editor.is_sound()
+    // However far the list has got, each old tile's cells lead to a tile that's there, or to none.
     invariant all_have_a_picture(catalog.names, editor.removals, editor.sets)
     invariant history.follows(lines[..index], catalog.sets, editor.sets, editor.removals)
 

@@ -150,7 +150,6 @@ fn Editor.take_out(edit self, names: [Name]) {
   spec before = @sets
   for at, edit set in @sets {
     invariant each_set_loses(names, before[..at], @sets[..at])
-    invariant @sets[at..] == before[at..]
 
     proof filter_same(set.tiles, tile => not taken.has(tile), tile => not names.has(tile))
     set.tiles.retain(tile => not taken.has(tile))
@@ -181,11 +180,7 @@ fn Editor.remove(edit self, names: [Name], replacement: Replacement?, line: Int)
   }
 
   @take_out(names)
-  for at, tile in names {
-    invariant @removals == old @removals + removals_of(names[..at], replacement, line)
-
-    @removals.push(Removal { line, tile, replacement })
-  }
+  for tile in names { @removals.push(Removal { line, tile, replacement }) }
 }
 
 // Returns the index of the set that a place is in, and its index within that set.

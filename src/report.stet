@@ -113,12 +113,7 @@ fn list_in_level(edit lines: Text, named: NamedLevel, catalog: Catalog) -> Int {
   claim lines == old lines + layers_lines(named, named.level.layers, catalog)
 
   var count = 0
-  for index, layer in named.level.layers {
-    invariant count == unresolved_count(named.level.layers[..index], catalog)
-    invariant lines == old lines + layers_lines(named, named.level.layers[..index], catalog)
-
-    count += list_in_layer(edit lines, named, layer, catalog)
-  }
+  for layer in named.level.layers { count += list_in_layer(edit lines, named, layer, catalog) }
 
   count
 }

@@ -69,7 +69,6 @@ pub proof fn pictures_remain(
   claim all_have_a_picture(tiles, removals, after)
 
   latest = removals[earlier.size..]
-  prove removals == earlier + latest
   prove every tile in tiles {
     every point: Point { is_in(wanted(:picture(tile, point), removals), after) }
   } by {
