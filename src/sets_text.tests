@@ -42,3 +42,8 @@ test "a tile needs a set, and a name that no cell could be confused with" {
   word = each("7up", ".", "-1", "a:h", ":", "a/b", "a\u{202e}b", "a\u{1b}")
   expect parse("terrain:\n{word}") fails Mistake { line: 2, .. }
 }
+
+test "a space or a colon from another keyboard doesn't shift the tiles' numbers" {
+  line = each("grass\u{a0}dirt", "grass\u{3000}dirt", "grass \u{200b} dirt", "props\u{ff1a} torch")
+  expect parse("terrain:\n{line}") fails Mistake { line: 2, .. }
+}
