@@ -21,6 +21,9 @@
 - Number 0 shows nothing, whatever its flips. If it has flips, it's kept and stored like any
   occupied cell, and it isn't reported as unresolved.
 - Names are compared byte for byte, so `Grass` and `grass` are different tiles.
+- A name may use the letters, digits and accents of any script. Other spaces, symbols and invisible
+  characters are refused in the text files. A level file that has one in a name is still read, and
+  the way to rename it is to edit what `sets` and `show` print, and `build` that.
 - Sets have different names from one another, and so do the layers in a level's text. A set may be
   empty, and a level may have no layers.
 - A tile can't be replaced by itself, even mirrored, since running that list twice would undo it.

@@ -83,3 +83,8 @@ test "a change with a wrong or an extra word isn't made in part" {
 
   expect result_of(change).starts_with("1: expected `{change.cut(' ').0} ")
 }
+
+test "a character that can't be seen in a name is given by its code" {
+  expect result_of("add m\u{a0}n to x")
+    .starts_with("1: `m\u{a0}n` isn't a name, since it has U+00A0:")
+}

@@ -1,5 +1,6 @@
 // What the three text formats share: lines of words, with comments from `#` to the end of a line.
 
+import unicode
 import ./orientation { Orientation, Turn, upright }
 import ./tiles { Name }
 
@@ -34,11 +35,32 @@ fn line_at(index: Int, source: Str) -> Line? {
 
 pub fn Line.mistake(self, message: Str) -> Mistake { Mistake { line: @number, message } }
 
+// This allows less than a level file does, because a no-break space or a full-width colon that was
+// taken as part of a name would shift the number of every later tile.
 pub fn Line.name(self, word: Str) -> Name {
-  Name.of(word) else fail @mistake(
-    "`{word}` isn't a name: use letters, digits, `_`, `-` and `.`, and start with a letter or `_`"
-  )
+  for index, char in word.char_list() {
+    if Int(char) >= 128 and not is_name_char(char, is_first: index == 0) {
+      fail @mistake("`{word}` isn't a name, since it has {code_of(char)}: {name_rule}")
+    }
+  }
+
+  Name.of(word) else fail @mistake("`{word}` isn't a name: {name_rule}")
 }
+
+const name_rule = "use letters, digits, `_`, `-` and `.`, and start with a letter or `_`"
+
+// Whether a character is a letter of any script, or a digit or an accent after the first character.
+fn is_name_char(char: Char, is_first: Bool) -> Bool {
+  if unicode.is_default_ignorable(char) { return false }
+  match unicode.category(char) {
+    :decimal_number | :letter_number => not is_first
+    :nonspacing_mark | :spacing_mark | :enclosing_mark => not is_first
+    else => unicode.is_letter(char)
+  }
+}
+
+// Names a character that may be invisible, or look like another.
+fn code_of(char: Char) -> Text { "U+{Int(char).hex(4).upper_ascii()}" }
 
 // Splits a word such as `ramp:h:r90` into its tile and its turns, which are done from left to
 // right.

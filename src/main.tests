@@ -178,6 +178,20 @@ test "a level whose sets repeat a name is refused as damaged" with scenarios {
   })
 }
 
+test "a level file with a stray character in a name can still be used" with scenarios {
+  with_cave(() => {
+    write_file("odd.lvl", level_file.encode(Level {
+      sets: [TileSet { name: "x", tiles: ["a\u{a0}b"] }],
+      grid: Grid { width: 1, height: 1 },
+      layers: [],
+    }))
+
+    write_file("changes.txt", "add c to x")
+    expect run_command("rebase changes.txt odd.lvl -o new").exit_code == 0
+    expect run_command("sets new/odd.lvl").stdout == "x:\n  a\u{a0}b c  # 1-2\n"
+  })
+}
+
 const changes = "add sand after grass\nreplace ramp_down with ramp_up:h\nreplace lava with .\n"
 
 test "rebase writes the updated levels, and reports on them" with scenarios {
