@@ -88,3 +88,8 @@ test "a character that can't be seen in a name is given by its code" {
   expect result_of("add m\u{a0}n to x")
     .starts_with("1: `m\u{a0}n` isn't a name, since it has U+00A0:")
 }
+
+test "lines that end with a lone CR aren't run together" {
+  changes = each("# For level 2\rremove a\r", "add m to x\radd n to x\r")
+  expect apply(changes, sets_text.parse("x: a")) fails Mistake { line: 1, .. }
+}
