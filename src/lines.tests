@@ -38,3 +38,55 @@ test "a name can have the digits and accents of any script, but can't start with
   expect chars.first_where(char => not is_taken_as_name("a{char}")) is none
   expect chars.first_where(char => is_taken_as_name("{char}a")) is none
 }
+
+// What Unicode counts as the end of a line, and what else a file is made of.
+table Piece           | text: Str {
+  word                | "a"
+  space               | " "
+  comment             | "#"
+  lf                  | "\n"
+  cr                  | "\r"
+  vertical_tab        | "\u{b}"
+  form_feed           | "\u{c}"
+  next_line           | "\u{85}"
+  line_separator      | "\u{2028}"
+  paragraph_separator | "\u{2029}"
+}
+
+// The lines that have words, as someone sees them whose editor ends a line at each of `ends`.
+fn lines_seen(pieces: [Piece], ends: [Piece]) -> List<Text> {
+  var seen = List<Text>(), line = "", is_comment = false
+  for piece in pieces + [Piece.lf] {
+    if ends.has(piece) {
+      if not line.is_blank() { seen.push(line.words().list().join(" ")) }
+      line.clear()
+      is_comment = false
+    } else if piece is :comment {
+      is_comment = true
+    } else if not is_comment {
+      line.add(if piece is :word { "a" } else { " " })
+    }
+  }
+
+  seen
+}
+
+fn names_in(line: Line) -> Text { line.words.map(word => line.name(word)).join(" ") }
+
+test "a text is read as every editor shows it, or else it's refused" (pieces: List<Piece>) {
+  text = pieces.map(piece => copy piece.text).join("")
+  var handled = List<Text>()
+  listed = {
+    each_line(text, line => handled.push(names_in(line)))
+    all_lines(text).map(line => names_in(line))
+  } catch _ {
+    // Text with only LF and CR LF is never refused.
+    expect text.replace("\r\n", "\n").chars.any(char => char is not 'a' | ' ' | '#' | '\n')
+    return
+  }
+
+  expect handled == listed
+  expect listed == lines_seen(pieces, [:lf])
+  expect listed
+    == lines_seen(pieces, Piece.all.filter(piece => piece is not :word | :space | :comment))
+}
