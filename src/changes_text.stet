@@ -17,8 +17,8 @@ pub fn apply(text: Str, catalog: Catalog) -> Outcome {
 
   // Every line's change is made, once and in order, and nothing else is.
   claim if succeeds {
-    any history: History {
-      history.follows(all_lines(text), catalog.sets, result.catalog.sets, result.removals)
+    all_lines(text) returns listed and any history: History {
+      history.follows(listed, catalog.sets, result.catalog.sets, result.removals)
     }
   }
 

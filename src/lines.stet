@@ -29,6 +29,15 @@ pub fn all_lines(text: Str) -> List<Line> {
 fn without_mark(text: Str) -> Str { text.trim_prefix("\u{feff}") }
 
 fn line_at(index: Int, source: Str) -> Line? {
+  // Some editors start a new line here and others don't, so either reading could be the wrong one.
+  for char in source.trim().chars {
+    if char is '\r' | '\u{b}' | '\u{c}' | '\u{85}' | '\u{2028}' | '\u{2029}' {
+      message =
+        "there's a line break ({code_of(char)}) inside this line: end lines with LF or CR LF"
+      fail Mistake { line: index + 1, message }
+    }
+  }
+
   words = source.cut('#').0.words().list()
   if words.is_empty() { none } else { Line { number: index + 1, words } }
 }
