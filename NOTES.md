@@ -31,5 +31,6 @@
 - "Still used" and "unused" go by the levels on the command line, and no others.
 - Updated levels keep their file names, so two levels with the same file name can't be rebased
   together. The folder that's to hold the `--out` folder has to exist.
-- `build` replaces an existing `--out` file, unless that's one of its sources.
+- `build` replaces an existing `--out` file, unless that's one of its sources, or the file or pipe
+  that the report is printed to.
 - A level file that stores a layer in its larger form is refused as damaged.

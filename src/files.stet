@@ -59,7 +59,8 @@ pub fn load_game(level_files: [cli.File]) -> Game {
   Game(levels) catch problem { fail refusal(problem.message()) }
 }
 
-// Saves a level whole or not at all, unless that would overwrite one of its sources.
+// Saves a level whole or not at all, unless that would overwrite one of its sources or mix it with
+// the report.
 pub fn save_level(level: Level, out: cli.File, sources: [cli.File]) {
   claim never uses files except [files.read, io.save]
   claim before io.save(path, contents, _) {
@@ -77,10 +78,20 @@ pub fn save_level(level: Level, out: cli.File, sources: [cli.File]) {
       }
     }
 
+    if receives_report(out) {
+      fail Failure { reason: :usage, message: "{out.text()}: --out is where the report is printed" }
+    }
+
     io.save(out.path(), level_file.encode(level))
   } catch io.Error(e) {
     fail Failure { reason: :write_failed, message: "{out.text()}: {e.reason}" }
   }
+}
+
+// A device such as /dev/null keeps nothing, so there a level and a report can't spoil each other.
+fn receives_report(out: cli.File) -> Bool {
+  stat = io.stat(out.path()) else return false
+  stat.kind is not :char_device and io.is_same_file(out.path(), "/dev/stdout")
 }
 
 // Saves the levels in a new folder, which appears with all of them or not at all. Each file is
