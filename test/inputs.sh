@@ -1,5 +1,5 @@
 #!/bin/sh
-# Checks that the built program, $PROGRAM, won't change an input that --out reaches through a link.
+# Checks that the built program, $PROGRAM, won't change or remove an input on its way to --out.
 set -eu
 cp -R "$(dirname "$0")/../demo" game
 "$PROGRAM" build game/sets.txt game/cave.txt -o game/cave.lvl > /dev/null
@@ -24,3 +24,18 @@ refused 2 build game/sets.txt game/cave.txt -o folder/cave.txt
 refused 3 rebase game/changes.txt game/cave.lvl -o folder
 refused 3 rebase game/changes.txt game/cave.lvl -o folder/
 refused 3 rebase game/changes.txt folder/cave.lvl -o game
+
+# This is what a killed `rebase -o new` leaves, and what the next one clears away.
+mkdir -m 700 .partial-tree-of-new
+(umask 077; : > .partial-tree-of-new/.partial-tree-lock)
+left=.partial-tree-of-new/.partial-tree-$(ls -di .partial-tree-of-new | awk '{ print $1 }')
+cp -R game "$left"
+
+refused_and_kept() {
+  code=0
+  "$PROGRAM" "$@" > /dev/null 2>&1 || code=$?
+  diff -r original "$left"
+  [ "$code" = 2 ] || { echo "$* exited with $code"; exit 1; }
+}
+
+refused_and_kept rebase game/changes.txt "$left/cave.lvl" -o new
