@@ -29,6 +29,13 @@ fn read_input(file: cli.File) -> List<u8> {
   }
 }
 
+// Whether a file is part of a save that hasn't finished, under any name that leads to it.
+fn is_leftover(path: Path) -> Bool {
+  // A pipe has no real path, and reading a missing file will say that it's missing.
+  real_path = io.real_path(path) catch io.Error { reason: :missing, .. } { return false }
+  real_path.split('/').any(name => file_trees.is_unfinished(name))
+}
+
 // Reads a text file, and returns what `parse` makes of it.
 pub fn parse_text<T: Owned>(file: cli.File, parse: fn(Str) -> T fails Mistake) -> T {
   text = read_input(file).into_text() else fail refusal("{file.text()}: this isn't UTF-8 text")

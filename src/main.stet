@@ -13,6 +13,9 @@ import ./sets_text
 // These two are the only ways to write a file, and each has claims that protect the inputs.
 claim never uses files except [files.read, files.save_level, files.save_levels]
 
+// A save clears away what a killed one left, so no input may come from there.
+claim before io.read(path, _) { files.is_leftover(path) returned false }
+
 // Stores layered tile maps in binary, and renumbers their cells when the tile sets change.
 type Command =
   | build(Build)                // make a level file from the text of its tile sets and its layers

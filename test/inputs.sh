@@ -39,3 +39,14 @@ refused_and_kept() {
 }
 
 refused_and_kept rebase game/changes.txt "$left/cave.lvl" -o new
+
+# No input may come from there, whichever it is and however it's reached.
+ln -s "$left" left-folder
+ln -s "$left/cave.lvl" pit.lvl
+refused_and_kept rebase "$left/changes.txt" game/cave.lvl -o new
+refused_and_kept rebase game/changes.txt left-folder/cave.lvl -o new
+refused_and_kept rebase game/changes.txt game/cave.lvl pit.lvl -o new
+
+# A copy may, and so may a pipe, which has no place on the disk.
+cp "$left/cave.lvl" rescued.lvl
+cat game/changes.txt | "$PROGRAM" rebase /dev/stdin rescued.lvl -o new > /dev/null
