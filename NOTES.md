@@ -33,4 +33,6 @@
   together. The folder that's to hold the `--out` folder has to exist.
 - `build` replaces an existing `--out` file, unless that's one of its sources, or the file or pipe
   that the report is printed to.
+- A killed rebase leaves a hidden folder, `.partial-tree-of-NAME`, beside `--out`. The next rebase
+  to that `--out` clears it away, so every command refuses an input that's inside it.
 - A level file that stores a layer in its larger form is refused as damaged.

@@ -24,7 +24,14 @@ pub data Failure { reason: Reason, message: Text }
 pub fn refusal(message: Str) -> Failure { Failure { reason: :refused, message } }
 
 fn read_input(file: cli.File) -> List<u8> {
-  io.read(file.path()) catch e {
+  {
+    if is_leftover(file.path()) {
+      message = "{file.text()}: this is part of an unfinished save, so copy it elsewhere first"
+      fail Failure { reason: :read_failed, message }
+    }
+
+    io.read(file.path())
+  } catch io.Error(e) {
     fail Failure { reason: :read_failed, message: "{file.text()}: {e.reason}" }
   }
 }
