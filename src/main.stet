@@ -81,6 +81,13 @@ fn build(options: Build) {
 }
 
 fn rebase(options: Rebase) {
+  // The changes are the whole text of the file that was named.
+  claim before changes_text.apply(text, _) {
+    any io.read(path, _) returned contents {
+      path == options.changes.path() and contents == text.bytes
+    }
+  }
+
   // The levels that were loaded are rewritten by what the change list made of their own sets.
   claim before Game.rebased(game, renumbering, _) {
     last files.load_game(given) returned loaded
@@ -93,10 +100,13 @@ fn rebase(options: Rebase) {
   }
 
   // Nothing is saved unless every level was rewritten, and then they're all saved in one go.
-  claim before files.save_levels(levels, _) {
-    last Game.rebased returned some(updated) and levels == updated.levels
+  claim before files.save_levels(levels, folder) {
+    last Game.rebased returned some(updated)
+      and levels == updated.levels
+      and identical(folder, options.out)
   }
 
+  claim never uses files except [files.read, files.save_levels]
   claim files.save_levels.calls.size <= 1
   claim if succeeds { files.save_levels returned _ }
 
@@ -142,6 +152,18 @@ fn show(options: Show) {
   files.print(layers_text.format(game.levels[0].level, game.catalog, notation))
 }
 
+fn report_on(level_files: LevelFiles) {
+  // A tile would seem unused if a level were left out.
+  claim if succeeds { print_report returned _ }
+  claim before print_report(game) {
+    last files.load_game(given) returned loaded
+      and identical(given, level_files)
+      and game.levels == loaded.levels
+  }
+
+  print_report(files.load_game(level_files))
+}
+
 fn print_report(game: Game) {
   claim if succeeds {
     (any files.print(text) returned _ { text == report.unused_report(game.levels, game.catalog) })
@@ -161,7 +183,7 @@ fn run(command: Command) {
     :rebase(options) => rebase(options)
     :show(options) => show(options)
     :sets(level) => files.print(sets_text.format(files.load_game([level]).catalog))
-    :report(levels) => print_report(files.load_game(levels))
+    :report(levels) => report_on(levels)
   }
 }
 
