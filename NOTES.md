@@ -4,9 +4,20 @@
 - **What is an unresolved cell?** SPEC.md doesn't say. Here it's a cell whose number is past the
   last tile of the last set. It's reported, and it doesn't stop a build or a rebase.
 - **May levels have different tile sets?** Here a game has one numbering, so levels that are rebased
-  or reported on together must have the same sets. A level that missed an earlier rebase is refused.
+  or reported on together must have the same sets. A level that missed an earlier rebase is refused,
+  unless that rebase left the sets as they were, as replacing a tile and adding its name back can.
+  Catching that too would take a revision number in the level file.
 - **How does a designer point at a tile?** Here by a name that's unique across all the sets, since
   positions shift from one line of a change list to the next.
+- **Should `#` start a comment in the middle of a word?** Here it does, so `wall#1 door` is just
+  `wall`, and the later tiles' numbers shift with no warning. It could be refused instead.
+- **Should `build` accept a number that names a tile?** Here it does, so building a level's old text
+  with the sets from after a rebase changes those cells' pictures, with no warning. It could warn,
+  or ask for an option.
+- **Should `build` replace a file that isn't a level?** Here a mistyped `-o changes.txt` overwrites
+  that file. It could replace only level files.
+- **Are lists of tens of thousands of changes expected?** Their time grows as lines times tiles
+  (README.md has a figure). An index of each tile's set would cut that.
 
 ## Rules that must always hold
 1. After a rebase, every cell shows the same picture, the same way round, in the same place. Where I
@@ -31,6 +42,9 @@
 - "Still used" and "unused" go by the levels on the command line, and no others.
 - Updated levels keep their file names, so two levels with the same file name can't be rebased
   together. The folder that's to hold the `--out` folder has to exist.
+- A rebase refuses an `--out` that's `.` or a link, even to an empty folder, and a level whose file
+  name has a control character.
+- A level that's named twice in a `report` has its unresolved cells listed and counted twice.
 - `build` replaces an existing `--out` file, unless that's one of its sources, or the file or pipe
   that the report is printed to.
 - A killed rebase leaves a hidden folder, `.partial-tree-of-NAME`, beside `--out`. The next rebase
