@@ -80,6 +80,65 @@ test "a failure names its file" with scenarios {
   })
 }
 
+fn stray_hash(place: Str, word: Str) -> CommandResult {
+  stopped(1, "{place}: `{word}` has a `#` in it: put a space before a comment")
+}
+
+test "build refuses a `#` in a word of either source" with scenarios {
+  scenarios.run(main, autostart: false, () => {
+    command = "build sets.txt cave.txt -o cave.lvl"
+    write_file("sets.txt", "walls: wall#1 door\nprops: torch\n")
+    write_file("cave.txt", "size 2 1\nlayer ground\nrow 1 2\n")
+    expect run_command(command) == stray_hash("sets.txt:1", "wall#1")
+
+    write_file("sets.txt", "walls: wall door\nprops: torch\n")
+    write_file("cave.txt", "size 2 1\nlayer ground\nat 0 0 wall# door\n")
+    expect run_command(command) == stray_hash("cave.txt:3", "wall#")
+
+    write_file("cave.txt", "size 2 1# note\n")
+    expect run_command(command) == stray_hash("cave.txt:1", "1#")
+    expect read_file_bytes("cave.lvl") is none
+  })
+}
+
+test "a `#` is harmless in a comment, but refused in a word of a change" with scenarios {
+  scenarios.run(main, autostart: false, () => {
+    write_file(
+      "sets.txt",
+      "\u{feff}#sheet#1\r\nwalls: wall door\t#was door#2\r\nprops: torch #\r\n",
+    )
+    write_file(
+      "cave.txt",
+      """
+        ## cave ##
+        size 2 1 #small
+        layer ground
+          # row door#2 .
+        row wall door
+
+        """,
+    )
+    expect run_command("build sets.txt cave.txt -o cave.lvl")
+      == CommandResult { stdout: "cave.lvl: layer ground is dense, 8 bytes\nunresolved cells: 0\n" }
+
+    write_file("bad.txt", "add moss before wall\nreplace door with wall#2:h\n")
+    expect run_command("rebase bad.txt cave.lvl -o new") == stray_hash("bad.txt:2", "wall#2:h")
+    expect read_file_bytes("new/cave.lvl") is none
+
+    write_file("changes.txt", "add moss before wall\nreplace door with wall:h # see sheet#2\n")
+    expect run_command("rebase changes.txt cave.lvl -o new") == CommandResult {
+      stdout: """
+        new/cave.lvl: layer ground is dense, 8 bytes
+        unused tiles: 2
+          walls: moss
+          props: torch
+        unresolved cells: 0
+
+        """,
+    }
+  })
+}
+
 test "build won't overwrite a source" with scenarios {
   with_cave(() => {
     out = each("./cave.txt", "sets.txt")
