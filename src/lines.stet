@@ -29,6 +29,10 @@ pub fn all_lines(text: Str) -> List<Line> {
 fn without_mark(text: Str) -> Str { text.trim_prefix("\u{feff}") }
 
 fn line_at(index: Int, source: Str) -> Line? {
+  claim if succeeds {
+    if result is some(line) { is_read_whole(source, line.words) } else { is_read_whole(source, []) }
+  }
+
   // Some editors start a new line here and others don't, so either reading could be the wrong one.
   for char in source.trim().chars {
     if char is '\r' | '\u{b}' | '\u{c}' | '\u{85}' | '\u{2028}' | '\u{2029}' {
@@ -83,4 +87,14 @@ pub fn Line.split_turns(self, word: Str) -> (Str, Orientation) {
   }
 
   (tile, orientation)
+}
+
+// ## The terms of the claims
+
+// Whether these are the line's words, each of them whole, as far as the first that starts with `#`.
+spec fn is_read_whole(source: Str, words: [Str]) -> Bool {
+  written = source.bytes.word_list()
+  words.size <= written.size
+    and (every at, word in words { word.bytes == written[at] and not word.has('#') })
+    and (words.size == written.size or written[words.size].starts_with("#"))
 }

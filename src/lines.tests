@@ -71,6 +71,20 @@ fn lines_seen(pieces: [Piece], ends: [Piece]) -> List<Text> {
   seen
 }
 
+// The first line whose first `#` comes straight after a character that isn't white space, and the
+// word that it's in.
+fn first_stray_hash(text: Str) -> (Int, Text)? {
+  for index, line in text.lines() {
+    hash = line.find('#') else continue
+    var start = hash, end = hash
+    while start > 0 and not line[start - 1].is_space() { start -= 1 }
+    while end < line.size and not line[end].is_space() { end += 1 }
+    if start < hash { return (index + 1, copy line[start..end]) }
+  }
+
+  none
+}
+
 fn names_in(line: Line) -> Text { line.words.map(word => line.name(word)).join(" ") }
 
 test "a text is read as every editor shows it, or else it's refused" (pieces: List<Piece>) {
@@ -80,8 +94,9 @@ test "a text is read as every editor shows it, or else it's refused" (pieces: Li
     each_line(text, line => handled.push(names_in(line)))
     all_lines(text).map(line => names_in(line))
   } catch _ {
-    // Text with only LF and CR LF is never refused.
-    expect text.replace("\r\n", "\n").chars.any(char => char is not 'a' | ' ' | '#' | '\n')
+    // Text with only LF and CR LF, and no `#` in a word, is never refused.
+    expect first_stray_hash(text) is not none
+      or text.replace("\r\n", "\n").chars.any(char => char is not 'a' | ' ' | '#' | '\n')
     return
   }
 
@@ -89,4 +104,39 @@ test "a text is read as every editor shows it, or else it's refused" (pieces: Li
   expect listed == lines_seen(pieces, [:lf])
   expect listed
     == lines_seen(pieces, Piece.all.filter(piece => piece is not :word | :space | :comment))
+}
+
+// What may stand on either side of a `#` in the three formats.
+table Fragment | text: Str {
+  hash         | "#"
+  name         | "wall"
+  number       | "2"
+  colon        | ":"
+  dot          | "."
+  space        | " "
+  tab          | "\t"
+  lf           | "\n"
+  cr_lf        | "\r\n"
+}
+
+test "a text is refused exactly when a line's first `#` is inside a word" (
+  fragments: List<Fragment>,
+  has_mark: Bool,
+) {
+  var text = if has_mark { "\u{feff}" } else { "" }
+  for fragment in fragments { text.add(fragment.text) }
+  if first_stray_hash(text) is some((line, word)) {
+    mistake = Mistake { line, message: "`{word}` has a `#` in it: put a space before a comment" }
+    expect mistakes_in(text) == [mistake, mistake]
+  } else {
+    expect mistakes_in(text).is_empty()
+  }
+}
+
+// What each of the two readers objects to.
+fn mistakes_in(text: Str) -> List<Mistake> {
+  var mistakes = List<Mistake>()
+  each_line(text, _ => {}) catch mistake { mistakes.push(mistake) }
+  _ = all_lines(text) catch mistake { mistakes.push(mistake) }
+  mistakes
 }
