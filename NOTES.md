@@ -9,8 +9,6 @@
   Catching that too would take a revision number in the level file.
 - **How does a designer point at a tile?** Here by a name that's unique across all the sets, since
   positions shift from one line of a change list to the next.
-- **Should `#` start a comment in the middle of a word?** Here it does, so `wall#1 door` is just
-  `wall`, and the later tiles' numbers shift with no warning. It could be refused instead.
 - **Should `build` accept a number that names a tile?** Here it does, so building a level's old text
   with the sets from after a rebase changes those cells' pictures, with no warning. It could warn,
   or ask for an option.
@@ -27,6 +25,7 @@
 4. Each layer is stored in the smaller of the two forms, and reads back exactly as it was.
 5. A tile is reported as unused only if no cell of my levels shows it, and every such tile is.
 6. I get all of my updated levels or none of them, and my input files are never changed.
+7. No word of my text is ever cut short by a `#`. It's read whole, or the file is refused.
 
 ## Other rules
 - Number 0 shows nothing, whatever its flips. If it has flips, it's kept and stored like any

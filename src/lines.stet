@@ -1,4 +1,5 @@
-// What the three text formats share: lines of words, with comments from `#` to the end of a line.
+// What the three text formats share: lines of words. A word that starts with `#` begins a comment,
+// which runs to the end of its line.
 
 import unicode
 import ./orientation { Orientation, Turn, upright }
@@ -42,8 +43,26 @@ fn line_at(index: Int, source: Str) -> Line? {
     }
   }
 
-  words = source.cut('#').0.words().list()
+  var words = source.words().list()
+  if words.find_where(word => word.has('#')) is some(at) {
+    if not words[at].starts_with("#") {
+      fail Mistake { line: index + 1, message: stray_hash_message(words[at]) }
+    }
+
+    words.truncate(at)
+  }
+
   if words.is_empty() { none } else { Line { number: index + 1, words } }
+}
+
+fn stray_hash_message(word: Str) -> Text {
+  // After a no-break space or the like, it looks as if there's a space already.
+  hint = match word.cut('#').0.char_list().last() {
+    some(char) if Int(char) >= 128 => ", after {code_of(char)}"
+    else => ""
+  }
+
+  "`{word}` has a `#` in it{hint}: put a space before a comment"
 }
 
 pub fn Line.mistake(self, message: Str) -> Mistake { Mistake { line: @number, message } }

@@ -47,3 +47,10 @@ test "a space or a colon from another keyboard doesn't shift the tiles' numbers"
   line = each("grass\u{a0}dirt", "grass\u{3000}dirt", "grass \u{200b} dirt", "props\u{ff1a} torch")
   expect parse("terrain:\n{line}") fails Mistake { line: 2, .. }
 }
+
+test "a character that only looks like a space before a comment is given by its code" {
+  expect parse("walls: wall\u{a0}# stone") fails Mistake {
+    line: 1,
+    message: "`wall\u{a0}#` has a `#` in it, after U+00A0: put a space before a comment",
+  }
+}
