@@ -148,6 +148,18 @@ test "build won't overwrite a source" with scenarios {
   })
 }
 
+fn not_a_level(out: Str) -> CommandResult {
+  stopped(3, "{out}: it wasn't replaced, since it isn't a version 1 level file")
+}
+
+test "build won't overwrite a list of changes" with scenarios {
+  with_cave(() => {
+    write_file("changes.txt", changes)
+    expect run_command("build sets.txt cave.txt -o changes.txt") == not_a_level("changes.txt")
+    expect read_file("changes.txt") == changes
+  })
+}
+
 test "whatever fails, build leaves the old level or the new one" with scenarios {
   with_cave(() => {
     write_file("cave.txt", "size 1 1")
