@@ -83,6 +83,8 @@ pub fn save_level(level: Level, out: cli.File, sources: [cli.File]) {
       and every source in sources { io.is_same_file(source.path(), path) returned false }
   }
 
+  claim before io.save(path, _, _) { holds_at_most_a_level(path) }
+  claim io.save.calls.size <= 1
   claim if succeeds { io.save returned _ }
 
   {
@@ -164,4 +166,17 @@ spec fn is_loaded(file: cli.File, named: NamedLevel) -> Bool {
   named.name == file.text() and any io.read(path, _) returned contents {
     path == file.path() and level_file.decode(contents) returns level and level == named.level
   }
+}
+
+// Whether the system has said that no regular file is there, or else what's been read of it shows
+// that it's empty or begins as a level does.
+spec fn holds_at_most_a_level(path: Path) -> Bool {
+  last io.stat(path) returned found
+    and if found is some(stat) and stat.kind is :file {
+      every contents: List<u8> {
+        if io.holds(path.display(), contents) {
+          contents.is_empty() or contents.starts_with("TLVL\u{1}")
+        }
+      }
+    }
 }

@@ -1,4 +1,5 @@
 // These tests run the real main on a simulated machine.
+import file_details
 import server/scenarios {
   CommandResult, check_all_or_nothing, check_concurrent, read_file, read_file_bytes, run_command,
   write_file,
@@ -157,6 +158,56 @@ test "build won't overwrite a list of changes" with scenarios {
     write_file("changes.txt", changes)
     expect run_command("build sets.txt cave.txt -o changes.txt") == not_a_level("changes.txt")
     expect read_file("changes.txt") == changes
+  })
+}
+
+test "build replaces an empty file or a level, however it's damaged further on" with scenarios {
+  with_cave(() => {
+    write_file("sets.txt", "walls: wall door\nprops: torch\n")
+    write_file("cave.txt", "size 2 1\nlayer ground\nrow wall door\n")
+    write_file("old.lvl", each("", "TLVL\u{1}", "TLVL\u{1}cut short"))
+    for out in ["new.lvl", "cave.lvl", "old.lvl"] {
+      expect run_command("build sets.txt cave.txt -o {out}")
+        == CommandResult { stdout: "{out}: layer ground is dense, 8 bytes\nunresolved cells: 0\n" }
+      expect read_file_bytes(out) == read_file_bytes("new.lvl")
+    }
+  })
+}
+
+test "build keeps a file that only nearly begins as a level does" with scenarios {
+  with_cave(() => {
+    contents =
+      each("\n", "\u{0}", "T", "TLVL", "TLVL\u{0}", "TLVL\u{2}more", "tLVL\u{1}", " TLVL\u{1}")
+    write_file("old.lvl", contents)
+    expect run_command("build sets.txt cave.txt -o old.lvl") == not_a_level("old.lvl")
+    expect read_file("old.lvl") == contents
+  })
+}
+
+test "build keeps a file that it may write but not read" with scenarios {
+  with_cave(() => {
+    contents = each("", "TLVL\u{1}", "notes")
+    write_file("old.lvl", contents)
+    file_details.chmod("old.lvl", 0o200)
+    expect run_command("build sets.txt cave.txt -o old.lvl")
+      == stopped(3, "old.lvl: it wasn't replaced, since it can't be read: access is denied")
+    expect read_file("old.lvl") == contents
+  })
+}
+
+test "a mistake in a source is reported before what --out holds" with scenarios {
+  with_cave(() => {
+    write_file("bad.txt", "size 1 1\nlayer a\nrow ice")
+    expect run_command("build sets.txt bad.txt -o cave.txt")
+      == stopped(1, "bad.txt:3: there's no tile named `ice`")
+  })
+}
+
+test "two builds of one file leave one of their levels" with scenarios {
+  with_cave(() => {
+    _ = build_yard()
+    out = each("cave.lvl", "new.lvl")
+    check_concurrent("build sets.txt yard.txt -o {out}", "build sets.txt cave.txt -o {out}")
   })
 }
 

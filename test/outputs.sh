@@ -1,5 +1,6 @@
 #!/bin/sh
-# Checks that the built program, $PROGRAM, never mixes a level with the report about it.
+# Checks that the built program, $PROGRAM, never mixes a level with the report about it, or writes
+# one over a file that holds something else.
 set -eu
 cp -R "$(dirname "$0")/../demo" game
 
@@ -36,3 +37,41 @@ grep -qx 'unresolved cells: 1' printed
 # Both may be thrown away, to check the sources.
 build /dev/null > /dev/null
 exited 0 "-o /dev/null"
+
+# However --out leads to a file that isn't a level, that's kept and there's no report.
+cp game/changes.txt list
+ln -s list soft
+ln -s soft softer
+ln list hard
+for out in list soft softer hard game/../list /dev/fd/3; do
+  build "$out" > printed 3>> list
+  exited 3 "-o $out"
+  [ ! -s printed ]
+  cmp list game/changes.txt
+done
+
+# If it also receives the report, that refusal comes first.
+build list >> list
+exited 2 "-o list >> list"
+cmp list game/changes.txt
+
+# A link to a level, an empty file or a new one is followed, and stays a link.
+printf 'TLVL\001cut short' > damaged
+: > empty
+for target in damaged empty new; do
+  ln -s "$target" "to-$target"
+  build "to-$target" > printed
+  exited 0 "-o to-$target"
+  [ -L "to-$target" ]
+  cmp "$target" cave.lvl
+done
+
+# A named pipe can't be saved to, and what's waiting in it isn't read.
+mkfifo pipe
+exec 3<> pipe
+echo waiting >&3
+build pipe > printed
+exited 3 "-o pipe"
+echo end >&3
+read -r line <&3
+[ "$line" = waiting ]
