@@ -12,8 +12,6 @@
 - **Should `build` accept a number that names a tile?** Here it does, so building a level's old text
   with the sets from after a rebase changes those cells' pictures, with no warning. It could warn,
   or ask for an option.
-- **Should `build` replace a file that isn't a level?** Here a mistyped `-o changes.txt` overwrites
-  that file. It could replace only level files.
 - **Are lists of tens of thousands of changes expected?** Their time grows as lines times tiles
   (README.md has a figure). An index of each tile's set would cut that.
 
@@ -26,6 +24,7 @@
 5. A tile is reported as unused only if no cell of my levels shows it, and every such tile is.
 6. I get all of my updated levels or none of them, and my input files are never changed.
 7. No word of my text is ever cut short by a `#`. It's read whole, or the file is refused.
+8. `build` never changes a file that holds anything other than a level.
 
 ## Other rules
 - Number 0 shows nothing, whatever its flips. If it has flips, it's kept and stored like any
@@ -44,8 +43,10 @@
 - A rebase refuses an `--out` that's `.` or a link, even to an empty folder, and a level whose file
   name has a control character.
 - A level that's named twice in a `report` has its unresolved cells listed and counted twice.
-- `build` replaces an existing `--out` file, unless that's one of its sources, or the file or pipe
-  that the report is printed to.
+- `build` refuses a mistake in a source first (exit 1), then an `--out` that's one of its sources or
+  the file or pipe that the report is printed to (2), and then a file that it may not replace (3).
+- `build` doesn't replace a level in another version of the format, or an empty file that it can't
+  read.
 - A killed rebase leaves a hidden folder, `.partial-tree-of-NAME`, beside `--out`. The next rebase
   to that `--out` clears it away, so every command refuses an input that's inside it.
 - A level file that stores a layer in its larger form is refused as damaged.

@@ -73,8 +73,8 @@ pub fn load_game(level_files: [cli.File]) -> Game {
   Game(levels) catch problem { fail refusal(problem.message()) }
 }
 
-// Saves a level whole or not at all, unless that would overwrite one of its sources or mix it with
-// the report.
+// Saves a level whole or not at all, unless that would overwrite one of its sources, mix it with
+// the report, or replace anything but a level.
 pub fn save_level(level: Level, out: cli.File, sources: [cli.File]) {
   claim never uses files except [files.read, io.save]
   claim before io.save(path, contents, _) {
@@ -98,7 +98,10 @@ pub fn save_level(level: Level, out: cli.File, sources: [cli.File]) {
       fail Failure { reason: :usage, message: "{out.text()}: --out is where the report is printed" }
     }
 
-    io.save(out.path(), level_file.encode(level))
+    // Encoding comes first, to leave the file little time to change between the check and the save.
+    encoded = level_file.encode(level)
+    require_replaceable(out)
+    io.save(out.path(), encoded)
   } catch io.Error(e) {
     fail Failure { reason: :write_failed, message: "{out.text()}: {e.reason}" }
   }
@@ -108,6 +111,26 @@ pub fn save_level(level: Level, out: cli.File, sources: [cli.File]) {
 fn receives_report(out: cli.File) -> Bool {
   stat = io.stat(out.path()) else return false
   stat.kind is not :char_device and io.is_same_file(out.path(), "/dev/stdout")
+}
+
+// A regular file may be replaced only if it's empty or begins as a level does. Anything else is
+// left to the save, since reading a pipe or a device could wait forever or use up someone's input.
+fn require_replaceable(out: cli.File) {
+  stat = io.stat(out.path()) else return
+  if stat.kind is not :file { return }
+
+  var start = List.filled(level_file.signature.size, u8(0))
+  size = io.open(out.path()).read_at(0, edit start) catch e {
+    fail not_replaced(out, "it can't be read: {e.reason}")
+  }
+
+  if size > 0 and start[..size] != level_file.signature {
+    fail not_replaced(out, "it isn't a version 1 level file")
+  }
+}
+
+fn not_replaced(out: cli.File, why: Str) -> Failure {
+  Failure { reason: :write_failed, message: "{out.text()}: it wasn't replaced, since {why}" }
 }
 
 // Saves the levels in a new folder, which appears with all of them or not at all. Each file is

@@ -17,6 +17,9 @@ import ./tiles { Name, TileSet }
 const magic: [u8] = ['T', 'L', 'V', 'L']
 const version: u8 = 1
 
+// How every level file begins.
+pub const signature: List<u8> = magic + [version]
+
 pub table Damage | message: Str {
   not_a_level    | "this isn't a level file"
   other_version  | "this level file is in another version of the format"
