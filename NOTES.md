@@ -25,6 +25,7 @@
 6. I get all of my updated levels or none of them, and my input files are never changed.
 7. No word of my text is ever cut short by a `#`. It's read whole, or the file is refused.
 8. `build` never changes a file that holds anything other than a level.
+9. What `sets` and `show` print for a level that I built builds the same level.
 
 ## Other rules
 - Number 0 shows nothing, whatever its flips. If it has flips, it's kept and stored like any

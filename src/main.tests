@@ -505,3 +505,20 @@ test "a rebase that loses no cell agrees with the model" (plans: LevelPlans, ste
     with scenarios {
   compare_with_model(plans, steps, may_lose_cells: false)
 }
+
+test "what's printed for any level that was built builds the same file" (plan: LevelPlan)
+    with scenarios {
+  scenarios.run(main, autostart: false, () => {
+    var model = Model {}
+    write_file("sets", model.sets_text())
+    write_file("layers", model.add_level("first.lvl", plan))
+    expect run_command("build sets layers -o first.lvl").exit_code == 0
+
+    write_file("sets", run_command("sets first.lvl").stdout)
+    for command in ["show", "show --numbers"] {
+      write_file("layers", run_command("{command} first.lvl").stdout)
+      expect run_command("build sets layers -o again.lvl").exit_code == 0
+      expect read_file_bytes("again.lvl") == read_file_bytes("first.lvl")
+    }
+  })
+}
