@@ -1,19 +1,7 @@
 # Notes
 
 ## Open questions
-- **What is an unresolved cell?** SPEC.md doesn't say. Here it's a cell whose number is past the
-  last tile of the last set. It's reported, and it doesn't stop a build or a rebase.
-- **May levels have different tile sets?** Here a game has one numbering, so levels that are rebased
-  or reported on together must have the same sets. A level that missed an earlier rebase is refused,
-  unless that rebase left the sets as they were, as replacing a tile and adding its name back can.
-  Catching that too would take a revision number in the level file.
-- **How does a designer point at a tile?** Here by a name that's unique across all the sets, since
-  positions shift from one line of a change list to the next.
-- **Should `build` accept a number that names a tile?** Here it does, so building a level's old text
-  with the sets from after a rebase changes those cells' pictures, with no warning. It could warn,
-  or ask for an option.
-- **Are lists of tens of thousands of changes expected?** Their time grows as lines times tiles
-  (README.md has a figure). An index of each tile's set would cut that.
+None.
 
 ## Rules that must always hold
 1. After a rebase, every cell shows the same picture, the same way round, in the same place. Where I
@@ -28,14 +16,23 @@
 9. What `sets` and `show` print for a level that I built builds the same level.
 
 ## Other rules
+- An unresolved cell is one whose number is past the last tile of the last set. It's reported, and
+  it doesn't stop a build or a rebase.
+- Tiles go by names that are unique across all the sets.
+- Levels that are rebased or reported on together must have the same sets. A level has no revision
+  number, so one that missed a rebase is refused only if that rebase changed the sets.
+- `build` accepts a number that names a tile, with no warning, since editors export numbers.
+- Lists of tens of thousands of changes aren't expected, so a list's time may grow as lines times
+  tiles.
 - Number 0 shows nothing, whatever its flips. If it has flips, it's kept and stored like any
   occupied cell, and it isn't reported as unresolved.
 - Names are compared byte for byte, so `Grass` and `grass` are different tiles.
 - A name may use the letters, digits and accents of any script. Other spaces, symbols and invisible
   characters are refused in the text files. A level file that has one in a name is still read, and
   the way to rename it is to edit what `sets` and `show` print, and `build` that.
-- Sets have different names from one another, and so do the layers in a level's text. A set may be
-  empty, and a level may have no layers.
+- Sets have different names from one another, and so do the layers in a level's text. A level file
+  with two layers of one name is still read. A set may be empty, and a level may have no layers.
+- A no-break space, or any other from outside ASCII, doesn't count as the space before a comment.
 - A tile can't be replaced by itself, even mirrored, since running that list twice would undo it.
 - A tile that's added under the name of a removed one is a new tile, and gets none of its cells.
 - "Still used" and "unused" go by the levels on the command line, and no others.
