@@ -14,13 +14,18 @@ None.
 7. No word of my text is ever cut short by a `#`. It's read whole, or the file is refused.
 8. `build` never changes a file that holds anything other than a level.
 9. What `sets` and `show` print for a level that I built builds the same level.
+10. After a sync, every cell shows the tile of the same name, or its replacement, the right way
+    round, and no unresolved cell starts to show a tile.
+11. Syncing a synced level again, with the same files, changes no byte of it.
+12. What an updated level holds never depends on which other levels were given.
 
 ## Other rules
 - An unresolved cell is one whose number is past the last tile of the last set. It's reported, and
-  it doesn't stop a build or a rebase.
+  it doesn't stop a build, a rebase or a sync, so long as its new number fits.
 - Tiles go by names that are unique across all the sets.
 - Levels that are rebased or reported on together must have the same sets. A level has no revision
-  number, so one that missed a rebase is refused only if that rebase changed the sets.
+  number, so one that missed a rebase is refused only if that rebase changed the sets. The
+  refusal suggests `sync`, which takes levels with any sets.
 - `build` accepts a number that names a tile, with no warning, since editors export numbers.
 - Lists of tens of thousands of changes aren't expected, so a list's time may grow as lines times
   tiles.
@@ -34,17 +39,24 @@ None.
   with two layers of one name is still read. A set may be empty, and a level may have no layers.
 - A no-break space, or any other from outside ASCII, doesn't count as the space before a comment.
 - A tile can't be replaced by itself, even mirrored, since running that list twice would undo it.
-- A tile that's added under the name of a removed one is a new tile, and gets none of its cells.
+- In a rebase, a tile that's added under the name of a removed one is a new tile, and gets none of
+  its cells. A sync goes only by names, and takes the two for the same tile.
+- A sync counts a cell of a missing tile as replaced, even if its number ends up the same.
+- Of several faults in a replacements file, one is reported. For a tile that's replaced twice, that's
+  the later line. For a chain that goes wrong, it's a line of the loop, or the line that names the
+  unknown tile, and never one that only leads there.
+- A replacements file can't name a tile whose name the text files refuse, so a level that shows such
+  a tile has to have it renamed before it can be synced.
 - "Still used" and "unused" go by the levels on the command line, and no others.
 - Updated levels keep their file names, so two levels with the same file name can't be rebased
-  together. The folder that's to hold the `--out` folder has to exist.
-- A rebase refuses an `--out` that's `.` or a link, even to an empty folder, and a level whose file
-  name has a control character.
+  or synced together. The folder that's to hold the `--out` folder has to exist.
+- A rebase or a sync refuses an `--out` that's `.` or a link, even to an empty folder, and a level
+  whose file name has a control character.
 - A level that's named twice in a `report` has its unresolved cells listed and counted twice.
 - `build` refuses a mistake in a source first (exit 1), then an `--out` that's one of its sources or
   the file or pipe that the report is printed to (2), and then a file that it may not replace (3).
 - `build` doesn't replace a level in another version of the format, or an empty file that it can't
   read.
-- A killed rebase leaves a hidden folder, `.partial-tree-of-NAME`, beside `--out`. The next rebase
-  to that `--out` clears it away, so every command refuses an input that's inside it.
+- A killed rebase or sync leaves a hidden folder, `.partial-tree-of-NAME`, beside `--out`. The next
+  one to that `--out` clears it away, so every command refuses an input that's inside it.
 - A level file that stores a layer in its larger form is refused as damaged.
