@@ -30,8 +30,9 @@ pub type Change =
   | merge(from: Name, into: Name)
   | remove_set(Name)
 
-// A tile that left the sets, and the line of the change list that removed it.
-pub data Removal { line: Int, tile: Name, replacement: Replacement? }
+// A tile that left the sets, and the line of the change list that removed it. A sync has no
+// such list, so its removals have no line.
+pub data Removal { line: Int?, tile: Name, replacement: Replacement? }
 
 pub type EditError = no_tile(Name) | no_set(Name) | named_twice(Name) | invalid_sets(CatalogError)
 

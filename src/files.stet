@@ -51,7 +51,7 @@ pub fn parse_text<T: Owned>(file: cli.File, parse: fn(Str) -> T fails Mistake) -
   }
 }
 
-fn load_level(file: cli.File) -> NamedLevel {
+pub fn load_level(file: cli.File) -> NamedLevel {
   claim if succeeds { is_loaded(file, result) }
 
   contents = read_input(file)

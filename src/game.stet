@@ -29,15 +29,17 @@ pub fn Game.new(take levels: List<NamedLevel>) -> Game {
   claim if succeeds { result.levels == old levels }
 
   first = levels[0]
-  catalog = Catalog(first.level.sets) catch problem {
-    fail GameError.invalid_sets(first.name, problem)
-  }
-
+  catalog = own_catalog(first)
   if levels.first_where(named => named.level.sets != catalog.sets) is some(other) {
     fail GameError.other_sets(other.name, first.name)
   }
 
   Game { catalog, levels }
+}
+
+// Returns the catalog that a level's cells are read by.
+pub fn own_catalog(named: NamedLevel) -> Catalog {
+  Catalog(named.level.sets) catch problem { fail GameError.invalid_sets(named.name, problem) }
 }
 
 // Rewrites all of the levels and gives them new names, or returns none if any cell is blocked.

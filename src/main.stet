@@ -4,11 +4,12 @@ import cli
 import io
 import ./changes_text
 import ./files { Failure }
-import ./game { Game }
+import ./game { Game, GameError }
 import ./layers_text
 import ./renumbering { Renumbering }
 import ./report { NamedLevel }
 import ./sets_text
+import ./syncing
 
 // These two are the only ways to write a file, and each has claims that protect the inputs.
 claim never uses files except [files.read, files.save_level, files.save_levels]
@@ -20,6 +21,7 @@ claim before io.read(path, _) { files.is_leftover(path) returned false }
 type Command =
   | build(Build)                // make a level file from the text of its tile sets and its layers
   | rebase(Rebase)              // apply a list of tile changes, and write the updated levels
+  | sync(Sync)                  // bring levels of any age to the tile sets of one file
   | show(Show)                  // print a level's layers as text
   | sets(level: cli.File)       // print a level's tile sets as text
   | report(levels: LevelFiles)  // list the levels' unused tiles and unresolved cells
@@ -38,6 +40,12 @@ data Rebase {
   out: cli.File,  // the new folder for the updated levels
 }
 
+data Sync {
+  sets: cli.File,
+  levels: LevelFiles,
+  out: cli.File,  // the new folder for the updated levels
+}
+
 data Show {
   level: cli.File,
   numbers: Bool,  // print packed numbers in place of names
@@ -50,6 +58,7 @@ Rebase is cli.Cli {
   changes as "CHANGES", levels as "LEVEL", out as "-o --out FOLDER"
 }
 
+Sync is cli.Cli { sets as "SETS", levels as "LEVEL", out as "-o --out FOLDER" }
 Show is cli.Cli { level as "LEVEL" }
 
 fn build(options: Build) {
@@ -128,11 +137,32 @@ fn rebase(options: Rebase) {
     // Every level is tried, so that the designer hears of all the obstacles at once.
     obstacles =
       game.levels.flat_map(named => report.obstacles(named, renumbering, options.changes.text()))
-    fail files.refusal("{obstacles.join("\n")}\nNo level was written.")
+    fail blocked_by(obstacles)
   }
 
   files.save_levels(updated.levels, options.out)
   print_report(updated)
+}
+
+fn sync(options: Sync) {
+  new_names = options.levels.map(file => files.name_in(options.out, file.text()))
+  require_distinct(new_names)
+
+  levels = options.levels.map(file => files.load_level(file))
+  catalog = files.parse_text(options.sets, text => sets_text.parse(text))
+  updated = syncing.sync(levels, catalog, new_names, options.sets.text()) catch e {
+    fail match e {
+      GameError(problem) => files.refusal(problem.message())
+      syncing.Blocked(blocked) => blocked_by(blocked.obstacles)
+    }
+  }
+
+  files.save_levels(updated.levels, options.out)
+  print_report(updated)
+}
+
+fn blocked_by(obstacles: [Text]) -> Failure {
+  files.refusal("{obstacles.join("\n")}\nNo level was written.")
 }
 
 fn require_distinct(paths: [Text]) {
@@ -181,6 +211,7 @@ fn run(command: Command) {
   match command {
     :build(options) => build(options)
     :rebase(options) => rebase(options)
+    :sync(options) => sync(options)
     :show(options) => show(options)
     :sets(level) => files.print(sets_text.format(files.load_game([level]).catalog))
     :report(levels) => report_on(levels)

@@ -455,6 +455,157 @@ test "two rebases into one folder don't mix their levels" with scenarios {
   })
 }
 
+// Runs a test's commands on a machine that has two levels of different ages, and newer sets.
+fn with_old_levels(scene: fn()) {
+  sources: [(Str, [u8])] = [
+    ("first.txt", "terrain: grass dirt slope\nprops: torch sign crate\n"),
+    ("cave.txt", old_cave_source),
+    ("branch.txt", "props: torch grass\nland: ramp_down dirt\n"),
+    ("hill.txt", "size 4 1\nlayer ground\nrow grass ramp_down ramp_down:v 6\n"),
+    ("sets.txt", "terrain: grass sand dirt ramp\nwater:\nprops: chest torch lamp key\n"),
+  ]
+
+  scenarios.run(main, autostart: false, files: sources, () => {
+    expect run_command("build first.txt cave.txt -o cave.lvl") == CommandResult {
+      stdout: """
+        cave.lvl: layer ground is dense, 24 bytes
+        cave.lvl: layer props is dense, 24 bytes
+        unresolved cells: 1
+          cave.lvl, layer ground, at 2 1: no tile has number 7
+
+        """,
+    }
+
+    expect run_command("build branch.txt hill.txt -o hill.lvl") == CommandResult {
+      stdout: """
+        hill.lvl: layer ground is dense, 16 bytes
+        unresolved cells: 1
+          hill.lvl, layer ground, at 3 0: no tile has number 6
+
+        """,
+    }
+
+    scene()
+  })
+}
+
+const old_cave_source = """
+  size 3 2
+  layer ground
+  row grass dirt:v slope
+  row slope:r90 0:h 7:v
+  layer props
+  row sign torch sign:h
+  row . sign .
+  """
+
+// These have every tile that the old levels show, but not the cave's unused crate.
+const roomy_sets = "all: grass sign slope ramp_down\nmore: sand dirt torch\n"
+
+test "sync reads each level by its own sets, and writes what build would" with scenarios {
+  with_old_levels(() => {
+    write_file("sets.txt", roomy_sets)
+    old_hill = read_file_bytes("hill.lvl")
+    expect run_command("sync sets.txt cave.lvl ./hill.lvl -o new/") == CommandResult {
+      stdout: """
+        new/cave.lvl: layer ground is dense, 24 bytes
+        new/cave.lvl: layer props is dense, 24 bytes
+        new/hill.lvl: layer ground is dense, 16 bytes
+        unused tiles: 1
+          more: sand
+        unresolved cells: 2
+          new/cave.lvl, layer ground, at 2 1: no tile has number 8
+          new/hill.lvl, layer ground, at 3 0: no tile has number 9
+
+        """,
+    }
+
+    write_file("cave.txt", old_cave_source.replace("7:v", "8:v"))
+    expect run_command("build sets.txt cave.txt -o built.lvl").exit_code == 0
+    expect read_file_bytes("new/cave.lvl") == read_file_bytes("built.lvl")
+    expect run_command("show new/hill.lvl").stdout.ends_with("row grass ramp_down ramp_down:v 9\n")
+    expect read_file_bytes("hill.lvl") == old_hill
+  })
+}
+
+test "sync lists every missing tile of every level, and writes no level" with scenarios {
+  with_old_levels(() => {
+    expect run_command("sync sets.txt cave.lvl hill.lvl -o new") == stopped(1, """
+      sets.txt: slope is missing and needs a replacement, for 2 cells, starting in cave.lvl, layer ground, at 2 0
+      sets.txt: sign is missing and needs a replacement, for 3 cells, starting in cave.lvl, layer props, at 0 0
+      sets.txt: ramp_down is missing and needs a replacement, for 2 cells, starting in hill.lvl, layer ground, at 1 0
+      No level was written.
+      """)
+    expect read_file_bytes("new/cave.lvl") is none
+  })
+}
+
+test "sync shifts an unresolved number as far as it fits, and no further" with scenarios {
+  with_old_levels(() => {
+    write_file("far.txt", "size 2 1\nlayer a\nrow 0x1ffffffd:h 7")
+    _ = run_command("build first.txt far.txt -o far.lvl")
+    expect run_command("sync sets.txt far.lvl -o new").exit_code == 0
+    expect run_command("show new/far.lvl").stdout.ends_with("row 536870911:h 9\n")
+
+    write_file("none.txt", "")
+    expect run_command("sync none.txt far.lvl -o bare").exit_code == 0
+    expect run_command("show bare/far.lvl").stdout.ends_with("row 536870903:h 1\n")
+
+    write_file("more.txt", "x: a b c d e f g h i")
+    expect run_command("sync more.txt far.lvl -o never") == stopped(1, """
+      more.txt: no number is left for the unresolved tile of 1 cell, starting in far.lvl, layer a, at 0 0
+      No level was written.
+      """)
+    expect read_file_bytes("never/far.lvl") is none
+  })
+}
+
+test "one bad input stops the whole sync" with scenarios {
+  with_old_levels(() => {
+    write_file("sets.txt", roomy_sets)
+    write_file("twice.txt", "{roomy_sets}grass")
+    write_file("bad.lvl", level_file.encode(Level {
+      sets: [TileSet { name: "x", tiles: ["dirt", "dirt"] }],
+      grid: Grid { width: 1, height: 1 },
+      layers: [],
+    }))
+
+    expect run_command("sync twice.txt cave.lvl -o new")
+      == stopped(1, "twice.txt:3: there's already a tile named grass")
+    expect run_command("sync sets.txt cave.lvl bad.lvl -o new")
+      == stopped(1, "bad.lvl: this level file is damaged: there's already a tile named dirt")
+    expect run_command("sync sets.txt cave.lvl cave.txt -o new")
+      == stopped(1, "cave.txt: this isn't a level file")
+    for inputs in ["none cave.lvl", "sets.txt cave.lvl none"] {
+      expect run_command("sync {inputs} -o new") == stopped(2, "none: no such file or folder")
+    }
+
+    expect run_command("sync sets.txt cave.lvl ./cave.lvl -o new")
+      == stopped(2, "new/cave.lvl: two of the levels would get this name")
+    expect run_command("sync sets.txt -o new").exit_code == 2
+    expect read_file_bytes("new/cave.lvl") is none
+    expect run_command("sync sets.txt cave.lvl -o sets.txt")
+      == stopped(3, "sets.txt: it already exists, and --out needs a new or empty folder")
+  })
+}
+
+test "whatever fails, sync writes all of the levels or none" with scenarios {
+  with_old_levels(() => {
+    write_file("sets.txt", roomy_sets)
+    check_all_or_nothing("sync sets.txt cave.lvl hill.lvl -o new")
+  })
+}
+
+test "a sync and another command don't mix their levels in one folder" with scenarios {
+  with_old_levels(() => {
+    write_file("sets.txt", roomy_sets)
+    write_file("others.txt", "first: moss {roomy_sets}")
+    write_file("changes.txt", "add moss before grass")
+    other = each("sync others.txt cave.lvl hill.lvl -o new", "rebase changes.txt cave.lvl -o new")
+    check_concurrent("sync sets.txt cave.lvl hill.lvl -o new", other, busy: ["in progress"])
+  })
+}
+
 type LevelPlans = List<LevelPlan> where 1 <= it.size <= 3
 
 // Builds some levels and rebases them, and expects every byte that's written to be the model's.

@@ -9,10 +9,10 @@ import ./sight { Sight, all_have_a_picture, seen, wanted }
 import ./tiles { Catalog, Name }
 
 // Why a cell can't be rewritten.
-pub type Obstacle = removed(line: Int, tile: Name) | number_too_large
+pub type Obstacle = removed(line: Int?, tile: Name) | number_too_large
 
 // What a tile's cells come to, after any chain of replacements.
-type Fate<Tile> = tile(Tile, Orientation) | empty | removed(line: Int, tile: Name)
+type Fate<Tile> = tile(Tile, Orientation) | empty | removed(line: Int?, tile: Name)
 
 pub type Renumbering {
   pub readonly before: Catalog,

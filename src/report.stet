@@ -139,8 +139,9 @@ fn list_in_layer(edit lines: Text, named: NamedLevel, layer: Layer, catalog: Cat
 // The cells of one level that have the same obstacle.
 type Blocked { first_location: Text, count: Int = 0 }
 
-// Returns a line for each reason that a level can't be rewritten.
-pub fn obstacles(named: NamedLevel, renumbering: Renumbering, changes_name: Str) -> List<Text> {
+// Returns a line for each reason that a level can't be rewritten. `source` names the file that
+// the new sets came from.
+pub fn obstacles(named: NamedLevel, renumbering: Renumbering, source: Str) -> List<Text> {
   var found = Map<Obstacle, Blocked>()
   for layer in named.level.layers {
     for placed in layer.cells {
@@ -157,8 +158,9 @@ pub fn obstacles(named: NamedLevel, renumbering: Renumbering, changes_name: Str)
   found.map((obstacle, blocked) => {
     cells = "{blocked.count.with_noun("cell", "cells")}, starting in {blocked.first_location}"
     match obstacle {
-      :removed(line, tile) => "{changes_name}:{line}: {tile} needs a replacement, for {cells}"
-      :number_too_large => "{changes_name}: no number is left for the unresolved tile of {cells}"
+      :removed(some(line), tile) => "{source}:{line}: {tile} needs a replacement, for {cells}"
+      :removed(none, tile) => "{source}: {tile} is missing and needs a replacement, for {cells}"
+      :number_too_large => "{source}: no number is left for the unresolved tile of {cells}"
     }
   })
 }
