@@ -150,15 +150,16 @@ fn sync(options: Sync) {
 
   levels = options.levels.map(file => files.load_level(file))
   catalog = files.parse_text(options.sets, text => sets_text.parse(text))
-  updated = syncing.sync(levels, catalog, new_names, options.sets.text()) catch e {
+  synced = syncing.sync(levels, catalog, new_names, options.sets.text()) catch e {
     fail match e {
       GameError(problem) => files.refusal(problem.message())
       syncing.Blocked(blocked) => blocked_by(blocked.obstacles)
     }
   }
 
-  files.save_levels(updated.levels, options.out)
-  print_report(updated)
+  files.save_levels(synced.game.levels, options.out)
+  files.print(synced.summary())
+  print_report(synced.game)
 }
 
 fn blocked_by(obstacles: [Text]) -> Failure {

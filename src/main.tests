@@ -508,6 +508,8 @@ test "sync reads each level by its own sets, and writes what build would" with s
     old_hill = read_file_bytes("hill.lvl")
     expect run_command("sync sets.txt cave.lvl ./hill.lvl -o new/") == CommandResult {
       stdout: """
+        new/cave.lvl: 6 renumbered, 0 replaced
+        new/hill.lvl: 4 renumbered, 0 replaced
         new/cave.lvl: layer ground is dense, 24 bytes
         new/cave.lvl: layer props is dense, 24 bytes
         new/hill.lvl: layer ground is dense, 16 bytes
@@ -525,6 +527,14 @@ test "sync reads each level by its own sets, and writes what build would" with s
     expect read_file_bytes("new/cave.lvl") == read_file_bytes("built.lvl")
     expect run_command("show new/hill.lvl").stdout.ends_with("row grass ramp_down ramp_down:v 9\n")
     expect read_file_bytes("hill.lvl") == old_hill
+  })
+}
+
+test "a cell whose number stays the same isn't counted, even if its set is another" with scenarios {
+  with_old_levels(() => {
+    write_file("sets.txt", "one: grass dirt\nother: slope sign torch lamp")
+    expect run_command("sync sets.txt cave.lvl -o new").stdout
+      .starts_with("new/cave.lvl: 4 renumbered, 0 replaced\n")
   })
 }
 
