@@ -3,6 +3,7 @@
 import ./edits { Change, Editor, Place, Removal, Replacement, Side, accounts_for }
 import ./intent { is_allowed, leads_to, wanted_removals }
 import ./lines { Line, Mistake, all_lines }
+import ./replacements { Rule }
 import ./sight { all_have_a_picture, pictures_remain }
 import ./tiles { Catalog, Name, TileSet }
 
@@ -57,6 +58,15 @@ fn make_change(edit editor: Editor, line: Line) {
 
   change = parse_change(line)
   editor.apply(change, line.number) catch problem { fail line.mistake(problem.message()) }
+}
+
+// Reads a sync's replacements, which are written as a list that has only `replace` changes.
+pub fn parse_rules(text: Str) -> List<Rule> {
+  all_lines(text).map(line => {
+    ["replace", tile, "with", other] =
+      line.words else fail line.mistake("expected {form_of("replace")}")
+    Rule { line: line.number, tile: line.name(tile), replacement: parse_replacement(line, other) }
+  })
 }
 
 fn parse_change(line: Line) -> Change {
