@@ -7,6 +7,7 @@ import ./files { Failure }
 import ./game { Game, GameError }
 import ./layers_text
 import ./renumbering { Renumbering }
+import ./replacements { Replacements }
 import ./report { NamedLevel }
 import ./sets_text
 import ./syncing
@@ -43,7 +44,8 @@ data Rebase {
 data Sync {
   sets: cli.File,
   levels: LevelFiles,
-  out: cli.File,  // the new folder for the updated levels
+  out: cli.File,            // the new folder for the updated levels
+  replacements: cli.File?,  // what to show in place of the tiles that SETS is missing
 }
 
 data Show {
@@ -58,7 +60,10 @@ Rebase is cli.Cli {
   changes as "CHANGES", levels as "LEVEL", out as "-o --out FOLDER"
 }
 
-Sync is cli.Cli { sets as "SETS", levels as "LEVEL", out as "-o --out FOLDER" }
+Sync is cli.Cli {
+  sets as "SETS", levels as "LEVEL", out as "-o --out FOLDER", replacements as "--replacements FILE"
+}
+
 Show is cli.Cli { level as "LEVEL" }
 
 fn build(options: Build) {
@@ -150,7 +155,13 @@ fn sync(options: Sync) {
 
   levels = options.levels.map(file => files.load_level(file))
   catalog = files.parse_text(options.sets, text => sets_text.parse(text))
-  synced = syncing.sync(levels, catalog, new_names, options.sets.text()) catch e {
+  replacements = match options.replacements {
+    some(file) =>
+      files.parse_text(file, text => Replacements(catalog, changes_text.parse_rules(text)))
+    none => Replacements.empty(catalog)
+  }
+
+  synced = syncing.sync(levels, replacements, new_names, options.sets.text()) catch e {
     fail match e {
       GameError(problem) => files.refusal(problem.message())
       syncing.Blocked(blocked) => blocked_by(blocked.obstacles)

@@ -550,6 +550,102 @@ test "sync lists every missing tile of every level, and writes no level" with sc
   })
 }
 
+const gone = """
+  replace ramp_down with ramp:h
+  replace sign with post
+  replace slope with ramp_down:r90
+  replace post with .
+  replace candle with lamp
+  """
+
+test "sync replaces the missing tiles, and a second sync changes nothing" with scenarios {
+  with_old_levels(() => {
+    write_file("gone.txt", gone)
+    expect run_command("sync sets.txt cave.lvl hill.lvl -o new --replacements gone.txt")
+      == CommandResult {
+        stdout: """
+          new/cave.lvl: 3 renumbered, 5 replaced
+          new/hill.lvl: 2 renumbered, 2 replaced
+          new/cave.lvl: layer ground is dense, 24 bytes
+          new/cave.lvl: layer props is sparse, 12 bytes
+          new/hill.lvl: layer ground is dense, 16 bytes
+          unused tiles: 4
+            terrain: sand
+            props: chest lamp key
+          unresolved cells: 2
+            new/cave.lvl, layer ground, at 2 1: no tile has number 9
+            new/hill.lvl, layer ground, at 3 0: no tile has number 10
+
+          """,
+      }
+
+    expect run_command("show new/cave.lvl") == CommandResult {
+      stdout: """
+        size 3 2
+
+        layer ground  # dense, 24 bytes
+        row grass  dirt:v ramp:d:r180
+        row ramp:v 0:h    9:v
+
+        layer props  # sparse, 12 bytes
+        at 1 0 torch
+
+        """,
+    }
+
+    expect run_command("sync sets.txt hill.lvl new/cave.lvl -o again --replacements gone.txt")
+      == CommandResult {
+        stdout: """
+          again/hill.lvl: 2 renumbered, 2 replaced
+          again/cave.lvl: 0 renumbered, 0 replaced
+          again/hill.lvl: layer ground is dense, 16 bytes
+          again/cave.lvl: layer ground is dense, 24 bytes
+          again/cave.lvl: layer props is sparse, 12 bytes
+          unused tiles: 4
+            terrain: sand
+            props: chest lamp key
+          unresolved cells: 2
+            again/hill.lvl, layer ground, at 3 0: no tile has number 10
+            again/cave.lvl, layer ground, at 2 1: no tile has number 9
+
+          """,
+      }
+
+    for name in ["cave.lvl", "hill.lvl"] {
+      expect read_file_bytes("again/{name}") == read_file_bytes("new/{name}")
+    }
+  })
+}
+
+test "a renamed tile's cells count as replaced, though their number stays" with scenarios {
+  with_old_levels(() => {
+    write_file("sets.txt", "props: torch grass\nland: ramp dirt\n")
+    write_file("gone.txt", "replace ramp_down with ramp")
+    expect run_command("sync sets.txt hill.lvl -o new --replacements gone.txt").stdout
+      .starts_with("new/hill.lvl: 0 renumbered, 2 replaced\n")
+    expect run_command("show new/hill.lvl").stdout.ends_with("row grass ramp ramp:v 6\n")
+  })
+}
+
+test "a bad replacements file is refused, though no cell needs it" with scenarios {
+  with_old_levels(() => {
+    write_file("gone.txt", gone)
+    _ = run_command("sync sets.txt cave.lvl -o new --replacements gone.txt")
+    command = "sync sets.txt new/cave.lvl -o never --replacements"
+
+    write_file("loop.txt", "replace left with right:h\nreplace right with left:h\n")
+    expect run_command("{command} loop.txt")
+      == stopped(1, "loop.txt:2: replacing right with left makes a loop")
+
+    write_file("kept.txt", "replace candle with lamp\nreplace sand with dirt\n")
+    expect run_command("{command} kept.txt")
+      == stopped(1, "kept.txt:2: sand is in the sets, so it can't be replaced")
+
+    expect run_command("{command} none") == stopped(2, "none: no such file or folder")
+    expect read_file_bytes("never/cave.lvl") is none
+  })
+}
+
 test "sync shifts an unresolved number as far as it fits, and no further" with scenarios {
   with_old_levels(() => {
     write_file("far.txt", "size 2 1\nlayer a\nrow 0x1ffffffd:h 7")

@@ -27,6 +27,10 @@ pub fn Replacements.new(take catalog: Catalog, rules: [Rule]) -> Replacements fa
   Replacements { catalog, ends }
 }
 
+pub fn Replacements.empty(take catalog: Catalog) -> Replacements {
+  Replacements { catalog, ends: Map() }
+}
+
 // Returns what a missing tile's cells are to show, which is one of the catalog's tiles or nothing.
 pub fn Replacements.of(self, tile: Name) -> Replacement? { @ends.get(tile) }
 

@@ -1,11 +1,12 @@
 // Brings levels of any age to one catalog. Each level gets a renumbering of its own, in which the
-// tiles that the catalog is missing are removed.
+// tiles that the catalog is missing are removed or replaced.
 
 import ./cell { number_of }
 import ./edits { Removal }
 import ./game { Game, own_catalog }
 import ./level { Level }
 import ./renumbering { Renumbering }
+import ./replacements { Replacements }
 import ./report { NamedLevel }
 import ./tiles { Catalog }
 
@@ -29,13 +30,18 @@ pub fn Synced.summary(self) -> Text {
 // A line for each reason that some cells can't be synced.
 pub data Blocked { obstacles: List<Text> }
 
-// Rewrites all of the levels and gives them new names. Messages call the catalog `sets_name`.
-pub fn sync(levels: [NamedLevel], catalog: Catalog, new_names: [Text], sets_name: Str) -> Synced {
+// Rewrites all of the levels and gives them new names. `sets_name` is for the messages.
+pub fn sync(
+  levels: [NamedLevel],
+  replacements: Replacements,
+  new_names: [Text],
+  sets_name: Str,
+) -> Synced {
   require not levels.is_empty(), new_names.size == levels.size
 
   var updated = List<NamedLevel>(), tallies = List<Tally>(), obstacles = List<Text>()
   for index, named in levels {
-    renumbering = renumbering_for(own_catalog(named), catalog)
+    renumbering = renumbering_for(own_catalog(named), replacements)
     {
       level = renumbering.rewrite_level(named.level)
       tallies.push(tally_of(named.level, renumbering))
@@ -50,15 +56,15 @@ pub fn sync(levels: [NamedLevel], catalog: Catalog, new_names: [Text], sets_name
   Synced { game: Game(updated), tallies }
 }
 
-fn renumbering_for(take before: Catalog, after: Catalog) -> Renumbering {
+fn renumbering_for(take before: Catalog, replacements: Replacements) -> Renumbering {
   var removals = List<Removal>()
   for tile in before.names {
-    if after.number_of(tile) is none {
-      removals.push(Removal { line: none, tile, replacement: none })
+    if replacements.catalog.number_of(tile) is none {
+      removals.push(Removal { line: none, tile, replacement: replacements.of(tile) })
     }
   }
 
-  Renumbering(before, after, removals)
+  Renumbering(before, replacements.catalog, removals)
 }
 
 fn tally_of(level: Level, renumbering: Renumbering) -> Tally {
