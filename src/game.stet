@@ -15,7 +15,8 @@ pub type GameError = invalid_sets(level: Text, CatalogError) | other_sets(level:
 pub fn GameError.message(self) -> Text {
   match self {
     :invalid_sets(level, problem) => "{level}: this level file is damaged: {problem.message()}"
-    :other_sets(level, first) => "{level}: its tile sets aren't the same as those of {first}"
+    :other_sets(level, first) =>
+      "{level}: its tile sets aren't the same as those of {first}: use `sync` to update both"
   }
 }
 

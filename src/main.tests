@@ -262,6 +262,10 @@ const other_sets: List<Text> = [
   "terrain: grass ramp_up ramp_down lava props: torch chest spare:",
 ]
 
+fn sets_differ(name: Str, first: Str) -> CommandResult {
+  stopped(1, "{name}: its tile sets aren't the same as those of {first}: use `sync` to update both")
+}
+
 test "levels with different sets aren't mixed" with scenarios {
   with_cave(() => {
     _ = run_command("build sets.txt cave.txt -o twin.lvl")
@@ -274,12 +278,10 @@ test "levels with different sets aren't mixed" with scenarios {
         "cave.lvl yard.lvl twin.lvl",
         "cave.lvl twin.lvl yard.lvl",
       ] {
-        expect run_command("{command} {levels}")
-          == stopped(1, "yard.lvl: its tile sets aren't the same as those of cave.lvl")
+        expect run_command("{command} {levels}") == sets_differ("yard.lvl", "cave.lvl")
       }
 
-      expect run_command("{command} yard.lvl cave.lvl")
-        == stopped(1, "cave.lvl: its tile sets aren't the same as those of yard.lvl")
+      expect run_command("{command} yard.lvl cave.lvl") == sets_differ("cave.lvl", "yard.lvl")
     }
 
     expect read_file_bytes("new/cave.lvl") is none
