@@ -6,7 +6,7 @@ import server/scenarios {
 }
 import ./level { Grid, Level }
 import ./level_file
-import ./model { LevelPlan, Model, Step }
+import ./model { LevelPlan, Model, RulePlan, SetsPlan, Step, Tile }
 import ./tiles { TileSet }
 
 const sets_source = "terrain: grass ramp_up ramp_down lava\nprops: torch chest\n"
@@ -763,6 +763,62 @@ test "a rebase agrees with a model that redraws every cell" (plans: LevelPlans, 
 test "a rebase that loses no cell agrees with the model" (plans: LevelPlans, steps: List<Step>)
     with scenarios {
   compare_with_model(plans, steps, may_lose_cells: false)
+}
+
+type OldLevels = List<(SetsPlan, LevelPlan)> where 1 <= it.size <= 3
+
+// Builds each level with its own sets and syncs them, and expects every byte to be the model's.
+fn compare_sync(old_levels: OldLevels, sets: SetsPlan, plans: [RulePlan; 8], skipped: [Tile]) {
+  scenarios.run(main, autostart: false, () => {
+    var current = Model.with_sets(sets), summary = ""
+    rules = current.valid_rules(plans, skipped)
+    for index, (old_sets, plan) in old_levels {
+      var older = Model.with_sets(old_sets)
+      write_file("sets", older.sets_text())
+      write_file("layers", older.add_level("{index}.lvl", plan))
+      expect run_command("build sets layers -o {index}.lvl").exit_code == 0
+      summary.add(current.sync(older, rules, "new"))
+    }
+
+    write_file("sets", current.sets_text())
+    write_file("rules", model.rules_text(rules))
+    names = current.levels.map(level => copy level.name)
+    synced = run_command("sync sets {names.join(" ")} -o new --replacements rules")
+    if not current.missing_tiles().is_empty() {
+      expect synced == stopped(1, "{current.missing_tiles()}No level was written.")
+      for name in names { expect read_file_bytes("new/{name}") is none }
+      return
+    }
+
+    expect synced == CommandResult { stdout: summary + current.report("new") }
+    expect run_command("sync sets new/{names.join(" new/")} -o again --replacements rules").stdout
+      == names.map(name => "again/{name}: 0 renumbered, 0 replaced\n").join("")
+        + current.report("again")
+    for index, level in current.levels {
+      expect run_command("sync sets {level.name} -o alone{index} --replacements rules").exit_code
+        == 0
+      for folder in ["new", "again", "alone{index}"] {
+        expect read_file_bytes("{folder}/{level.name}") == current.file_of(level)
+      }
+    }
+  })
+}
+
+test "a sync agrees with a model that redraws every cell" (
+  old_levels: OldLevels,
+  sets: SetsPlan,
+  plans: [RulePlan; 8],
+  skipped: List<Tile>,
+) with scenarios {
+  compare_sync(old_levels, sets, plans, skipped)
+}
+
+test "a sync that replaces every missing tile agrees with the model" (
+  old_levels: OldLevels,
+  sets: SetsPlan,
+  plans: [RulePlan; 8],
+) with scenarios {
+  compare_sync(old_levels, sets, plans, skipped: [])
 }
 
 test "what's printed for any level that was built builds the same file" (plan: LevelPlan)

@@ -1,6 +1,6 @@
-// A slow and obvious model of a rebase. It makes each change to every cell at once, by moving the
-// corners of pictures around, and it calls none of the program's code. It writes its own level
-// files and reports, as README.md describes them.
+// A slow and obvious model of a rebase and a sync. It makes each change to every cell at once, by
+// moving the corners of pictures around, and it calls none of the program's code. It writes its own
+// level files and reports, as README.md describes them.
 
 import crc
 
@@ -236,6 +236,135 @@ fn Model.redraw(edit self, tile: Tile, picture: fn(Corners) -> Picture) {
       }
     }
   }
+}
+
+// ## Syncing
+
+// Each tile is in one of the sets, or in none. A lower rank comes earlier in its set.
+pub data TilePlan { set: SetName?, rank: u8 }
+pub data SetsPlan { names: List<SetName>, tiles: [TilePlan; 8] }
+
+pub fn Model.with_sets(plan: SetsPlan) -> Model {
+  var names = List<SetName>()
+  for name in plan.names { names.push_unique(name) }
+  for tile in plan.tiles {
+    if tile.set is some(name) { names.push_unique(name) }
+  }
+
+  ranked = Tile.all.sorted_by(tile => plan.tiles[Int(tile)].rank)
+  Model {
+    sets: names.map(name => (name, ranked.filter(tile => plan.tiles[Int(tile)].set == name))),
+  }
+}
+
+// A line of a replacements file. With no `other`, it empties the tile's cells.
+pub data Rule { tile: Tile, other: Tile?, flips: Flips }
+
+pub fn rules_text(rules: [Rule]) -> Text {
+  rules
+    .map(rule => match rule.other {
+      some(other) => "replace {rule.tile} with {other}{suffix(rule.flips)}\n"
+      none => "replace {rule.tile} with .\n"
+    })
+    .join("")
+}
+
+// Returns the numbers of all the lines that the file could be refused for.
+pub fn Model.lines_at_fault(self, rules: [Rule]) -> List<Int> {
+  var lines = List<Int>()
+  for index, rule in rules {
+    is_replaced_twice = rules.count(each => each.tile == rule.tile) > 1
+    is_dead_end = rule.other is some(other)
+      and not @tiles().has(other)
+      and not rules.any(each => each.tile == other)
+    if @tiles().has(rule.tile) or is_replaced_twice or is_dead_end or is_in_loop(rule, rules) {
+      lines.push(index + 1)
+    }
+  }
+
+  lines
+}
+
+fn is_in_loop(first: Rule, rules: [Rule]) -> Bool {
+  var next = first.other
+  for _ in rules {
+    if next == first.tile { return true }
+    next = rules.first_where(rule => rule.tile == next)?.other
+  }
+
+  false
+}
+
+// A rule whose `other` is chosen from the tiles that keep the file valid, and its place in the
+// file.
+pub data RulePlan { other: u8, flips: Flips, rank: u8 }
+
+// Returns a valid file, which replaces each tile that these sets are missing unless it's skipped.
+pub fn Model.valid_rules(self, plans: [RulePlan; 8], skipped: [Tile]) -> List<Rule> {
+  var rules = List<Rule>()
+  for tile in Tile.all {
+    if @tiles().has(tile) or skipped.has(tile) { continue }
+
+    // The latest rules' tiles come first, so that small numbers make long chains.
+    others = rules.reversed().map(rule => rule.tile) + @tiles()
+    plan = plans[Int(tile)]
+    rules.push(Rule {
+      tile,
+      other: others.get(Int(plan.other) % (others.size + 1)),
+      flips: plan.flips,
+    })
+  }
+
+  rules.sorted_by(rule => plans[Int(rule.tile)].rank)
+}
+
+// Takes in another model's levels, and returns their lines of the summary.
+pub fn Model.sync(edit self, older: Model, rules: [Rule], folder: Str) -> Text {
+  var summary = ""
+  for level in older.levels {
+    var renumbered = 0, replaced = 0
+    for picture in level.pictures() {
+      if picture is :of(tile, _) and not @tiles().has(tile) {
+        replaced += 1
+      } else if @packed(picture) != older.packed(picture) {
+        renumbered += 1
+      }
+    }
+
+    summary.add("{folder}/{level.name}: {renumbered} renumbered, {replaced} replaced\n")
+    layers = level.layers.map(layer => layer.map(picture => followed(picture, rules)))
+    @levels.push(Drawing { ..level, layers })
+  }
+
+  summary
+}
+
+fn followed(picture: Picture, rules: [Rule]) -> Picture {
+  :of(tile, seen) = picture else return picture
+  rule = rules.first_where(each => each.tile == tile) else return picture
+  other = rule.other else return blank
+  stand_in = corners_after(rule.flips)
+  followed(:of(other, seen.map(corner => stand_in[corner])), rules)
+}
+
+// Returns a line for each tile that a level still shows after a sync, but that isn't in the sets.
+pub fn Model.missing_tiles(self) -> Text {
+  var text = ""
+  for level in @levels {
+    shown: List<Tile?> =
+      level.pictures().map(picture => if picture is :of(tile, _) { some(tile) } else { none })
+    for index, each in shown {
+      if each is some(tile) and not @tiles().has(tile) and not shown[..index].has(tile) {
+        count = shown.count(other => other == tile)
+        text.add("sets: {tile} is missing and needs a replacement, for {count} ")
+        text.add(
+          "{if count == 1 { "cell" } else { "cells" }}, starting in {level.location(index)}\n"
+        )
+      }
+    }
+  }
+
+  text
 }
 
 // ## Level files

@@ -1,4 +1,5 @@
 import ./changes_text
+import ./model { Model, Tile }
 import ./sets_text
 
 fn parsed(text: Str) -> Replacements {
@@ -75,4 +76,25 @@ test "a chain that goes wrong is refused at its fault, and not at a line that le
     == "2: replacing q with q makes a loop"
   expect result_of("replace p with q\nreplace q with r:h\nreplace r with q:h")
     == "3: replacing r with q makes a loop"
+}
+
+test "every file of up to three lines is refused exactly when one is at fault, and for that line" {
+  current = Model { sets: [(:x, [:a])] }
+  tiles: List<Tile> = [:a, :b, :c, :d]
+  others: List<Tile?> = [none, :a, :b, :c, :d]
+  choices = tiles.flat_map(tile => others.map(other => model.Rule { tile, other, flips: [] }))
+  rules = [each(choices), each(choices), each(choices)]
+  for size in 1..=3 {
+    at_fault = current.lines_at_fault(rules[..size])
+    text = model.rules_text(rules[..size])
+    _ = Replacements(
+      sets_text.parse(current.sets_text()),
+      changes_text.parse_rules(text),
+    ) catch mistake {
+      expect at_fault.has(mistake.line)
+      continue
+    }
+
+    expect at_fault.is_empty()
+  }
 }
