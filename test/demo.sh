@@ -20,11 +20,34 @@ END
 "$PROGRAM" show updated/cave.lvl | grep -qF 'row dirt ramp_up:r180 ramp_up:v dirt'
 ls -l updated/cave.lvl | grep -q '^-rw-r--r--'
 
-# A refused rebase leaves nothing behind.
+# The levels have different sets now, and a sync takes them together.
+"$PROGRAM" sync demo/current.txt hill.lvl updated/cave.lvl -o synced \
+  --replacements demo/replacements.txt > report
+diff - report <<'END'
+synced/hill.lvl: 3 renumbered, 2 replaced
+synced/cave.lvl: 3 renumbered, 3 replaced
+synced/hill.lvl: layer ground is dense, 72 bytes
+synced/hill.lvl: layer props is sparse, 12 bytes
+synced/cave.lvl: layer ground is dense, 48 bytes
+synced/cave.lvl: layer props is sparse, 20 bytes
+unused tiles: 2
+  terrain: sand pool
+unresolved cells: 1
+  synced/cave.lvl, layer props, at 3 1: no tile has number 13
+END
+
+# A level comes out the same whether or not it had the rebase first.
+"$PROGRAM" sync demo/current.txt cave.lvl -o direct --replacements demo/replacements.txt > /dev/null
+cmp direct/cave.lvl synced/cave.lvl
+
+# A refused rebase or sync leaves nothing behind.
 echo 'remove lava' > unsafe.txt
 before=$(ls -A)
 code=0
 "$PROGRAM" rebase unsafe.txt hill.lvl cave.lvl -o refused 2> /dev/null || code=$?
+[ "$code" = 1 ]
+code=0
+"$PROGRAM" sync demo/current.txt hill.lvl cave.lvl -o refused 2> /dev/null || code=$?
 [ "$code" = 1 ]
 [ "$(ls -A)" = "$before" ]
 

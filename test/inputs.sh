@@ -24,6 +24,8 @@ refused 2 build game/sets.txt game/cave.txt -o folder/cave.txt
 refused 3 rebase game/changes.txt game/cave.lvl -o folder
 refused 3 rebase game/changes.txt game/cave.lvl -o folder/
 refused 3 rebase game/changes.txt folder/cave.lvl -o game
+refused 3 sync game/sets.txt game/cave.lvl -o folder
+refused 3 sync game/sets.txt folder/cave.lvl -o game
 
 # This is what a killed `rebase -o new` leaves, and what the next one clears away.
 mkdir -m 700 .partial-tree-of-new
@@ -46,6 +48,9 @@ ln -s "$left/cave.lvl" pit.lvl
 refused_and_kept rebase "$left/changes.txt" game/cave.lvl -o new
 refused_and_kept rebase game/changes.txt left-folder/cave.lvl -o new
 refused_and_kept rebase game/changes.txt game/cave.lvl pit.lvl -o new
+refused_and_kept sync "$left/sets.txt" game/cave.lvl -o new
+refused_and_kept sync game/sets.txt pit.lvl -o new
+refused_and_kept sync game/current.txt game/cave.lvl -o new --replacements "$left/replacements.txt"
 
 # A copy may, and so may a pipe, which has no place on the disk.
 cp "$left/cave.lvl" rescued.lvl

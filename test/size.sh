@@ -40,3 +40,24 @@ timed show new/dense.lvl
 sed -n 4p out | grep -q '^row t1000  *t1000:h  *t1000 '
 timed show new/sparse.lvl
 grep -qx 'at 65534 65536 t15536' out
+
+# A sync of levels of two ages. Every tile is renamed, by one chain of 100,000 lines that's out of
+# order, and that leaves t0 as `last` the right way round.
+awk 'BEGIN { print "all: last"; for (n = 0; n < 50000; n++) print "new" n }' > current
+awk 'BEGIN {
+  print "replace t99999 with last:h"
+  for (at = 0; at < 99999; at++) { n = at * 7 % 99999; print "replace t" n, "with t" n + 1 ":h" }
+}' > replacements
+timed sync current dense.lvl new/sparse.lvl -o synced --replacements replacements
+grep -qx 'synced/dense.lvl: 0 renumbered, 4000000 replaced' out
+grep -qx 'synced/sparse.lvl: 0 renumbered, 65537 replaced' out
+timed show synced/dense.lvl
+sed -n 4p out | grep -q '^row last  *last:h  *last '
+timed sync current synced/dense.lvl synced/sparse.lvl -o again --replacements replacements
+diff -r synced again
+
+# Without the replacements, each of the 50,000 tiles gets a line.
+code=0
+"$PROGRAM" sync current dense.lvl -o refused 2> out || code=$?
+[ "$code" = 1 ]
+[ "$(grep -c 'needs a replacement, for 80 cells' out)" = 50000 ]
