@@ -1,4 +1,5 @@
 // These tests run the real main on a simulated machine.
+import arrays
 import file_details
 import server/scenarios {
   CommandResult, check_all_or_nothing, check_concurrent, read_file, read_file_bytes, run_command,
@@ -6,7 +7,9 @@ import server/scenarios {
 }
 import ./level { Grid, Level }
 import ./level_file
-import ./model { LevelPlan, Model, RulePlan, SetsPlan, Step, Tile }
+import ./model {
+  CellPlan, Flip, LayerPlan, LevelPlan, Model, RulePlan, SetsPlan, Step, Tile, TilePlan,
+}
 import ./tiles { TileSet }
 
 const sets_source = "terrain: grass ramp_up ramp_down lava\nprops: torch chest\n"
@@ -819,6 +822,20 @@ test "a sync that replaces every missing tile agrees with the model" (
   plans: [RulePlan; 8],
 ) with scenarios {
   compare_sync(old_levels, sets, plans, skipped: [])
+}
+
+// Generated sets are seldom missing enough tiles for a long chain, so here only `a` is left. The
+// level shows all eight tiles, and `b` to `h` are each replaced by the one before.
+test "a long chain of flips agrees with the model" (links: [(Flip, u8); 8], cell_flips: [Flip; 8])
+    with scenarios {
+  all_tiles = SetsPlan { names: [], tiles: [TilePlan { set: :x, rank: 0 }; 8] }
+  var only_a = SetsPlan { names: [], tiles: [TilePlan { set: none, rank: 0 }; 8] }
+  only_a.tiles[0].set = :y
+  cells =
+    List.filled_by(8, at => CellPlan { number: at + 1, flips: [cell_flips[at]], is_packed: false })
+  plan = LevelPlan { width: 4, height: 2, layers: [LayerPlan { cells, has_rows: true }] }
+  chain = arrays.map(links, ((flip, rank)) => RulePlan { other: 0, flips: [flip], rank })
+  compare_sync([(all_tiles, plan)], only_a, chain, skipped: [])
 }
 
 test "what's printed for any level that was built builds the same file" (plan: LevelPlan)
