@@ -103,6 +103,7 @@ fn numbered(fate: Fate<Name>, catalog: Catalog) -> Fate<Number> {
 pub fn Renumbering.rewrite_cell(self, cell: Cell) -> Cell fails Obstacle {
   claim fails == @is_blocked(cell)
   claim if succeeds { @looks_right(cell, result) }
+  claim if @changes_nothing() { succeeds and result == cell }
 
   number = number_of(cell)
   if number == 0 { return cell }
@@ -114,6 +115,8 @@ pub fn Renumbering.rewrite_cell(self, cell: Cell) -> Cell fails Obstacle {
     return pack(shifted, orientation_of(cell))
   }
 
+  prove numbered_sight(@fates[number - 1], @after, Point { x: 1, y: 2 })
+    == wanted(:picture(@before.names[number - 1], Point { x: 1, y: 2 }), @removals)
   match @fates[number - 1] {
     // The replacement is turned first, to look like the old tile, and then the cell's flips apply.
     :tile(new_number, orientation) => pack(new_number, orientation.then(orientation_of(cell)))
@@ -128,9 +131,12 @@ fn Renumbering.rewrite_layer(self, layer: Layer) -> Layer fails Obstacle {
     result.name == layer.name and @all_look_right(layer.cells, result.cells)
   }
 
+  claim if @changes_nothing() { succeeds and result == layer }
+
   var cells = List<Placed>()
   for index, placed in layer.cells {
     invariant @all_look_right(layer.cells[..index], cells)
+    invariant if @changes_nothing() { cells == layer.cells[..index] }
 
     prove cell_at(layer.cells[..index], placed.position) == empty
     cell = @rewrite_cell(placed.cell)
@@ -144,6 +150,7 @@ pub fn Renumbering.rewrite_level(self, level: Level) -> Level fails Obstacle {
   require level.sets == @before.sets
   claim fails == @blocks(level)
   claim if succeeds { @level_looks_right(level, result) }
+  claim if @changes_nothing() { succeeds and result == level }
 
   var layers = List<Layer>()
   for layer in level.layers { layers.push(@rewrite_layer(layer)) }
@@ -173,8 +180,9 @@ pub proof fn unresolved_cells_stay_so(renumbering: Renumbering, cell: Cell) {
 // ## The terms of the claims
 
 // At every point, the new cell shows what the old one did, or the replacement that was asked for.
+// Number 0 shows nothing, but keeps its flips.
 pub spec fn Renumbering.looks_right(self, old_cell: Cell, new_cell: Cell) -> Bool {
-  every point: Point {
+  (number_of(old_cell) != 0 or new_cell == old_cell) and every point: Point {
     seen(new_cell, @after, point) == wanted(seen(old_cell, @before, point), @removals)
   }
 }
@@ -193,6 +201,10 @@ pub spec fn Renumbering.level_looks_right(self, old_level: Level, new_level: Lev
       new_level.layers[index].name == layer.name
         and @all_look_right(layer.cells, new_level.layers[index].cells)
     }
+}
+
+pub spec fn Renumbering.changes_nothing(self) -> Bool {
+  @before.sets == @after.sets and @removals.is_empty()
 }
 
 pub spec fn Renumbering.blocks(self, level: Level) -> Bool {

@@ -1,4 +1,4 @@
-// What a player sees, for the claims in renumbering.stet. None of this is built. It follows one
+// What a player sees, for the claims about rewritten cells. None of this is built. It follows one
 // point of the screen back to a point of a tile's picture, and so never combines two orientations.
 
 import ./cell { Cell, number_of, orientation_of }
@@ -77,7 +77,7 @@ pub proof fn pictures_remain(
   }
 }
 
-proof fn wanted_in_two_parts(sight: Sight, earlier: [Removal], later: [Removal]) {
+pub proof fn wanted_in_two_parts(sight: Sight, earlier: [Removal], later: [Removal]) {
   claim wanted(sight, earlier + later) == wanted(wanted(sight, earlier), later)
 
   if earlier.first() is some(first) {
