@@ -51,7 +51,7 @@ pub fn parse_text<T: Owned>(file: cli.File, parse: fn(Str) -> T fails Mistake) -
   }
 }
 
-pub fn load_level(file: cli.File) -> NamedLevel {
+fn load_level(file: cli.File) -> NamedLevel {
   claim if succeeds { is_loaded(file, result) }
 
   contents = read_input(file)
@@ -62,6 +62,15 @@ pub fn load_level(file: cli.File) -> NamedLevel {
   NamedLevel { name: file.text(), level }
 }
 
+pub fn load_levels(level_files: [cli.File]) -> List<NamedLevel> {
+  claim if succeeds {
+    result.size == level_files.size
+      and every index, file in level_files { is_loaded(file, result[index]) }
+  }
+
+  level_files.map(file => load_level(file))
+}
+
 pub fn load_game(level_files: [cli.File]) -> Game {
   require not level_files.is_empty()
   claim if succeeds {
@@ -69,7 +78,7 @@ pub fn load_game(level_files: [cli.File]) -> Game {
       and every index, file in level_files { is_loaded(file, result.levels[index]) }
   }
 
-  levels = level_files.map(file => load_level(file))
+  levels = load_levels(level_files)
   Game(levels) catch problem { fail refusal(problem.message()) }
 }
 

@@ -150,10 +150,49 @@ fn rebase(options: Rebase) {
 }
 
 fn sync(options: Sync) {
+  // The sets and the rules are the whole text of the files that were named.
+  claim before sets_text.parse(text) { was_read(options.sets, text) }
+  claim before changes_text.parse_rules(text) {
+    options.replacements is some(file) and was_read(file, text)
+  }
+
+  // The levels that were loaded are synced to those sets, by those rules or by none.
+  claim before syncing.sync(levels, replacements, _, _) {
+    last files.load_levels(given) returned loaded
+      and identical(given, options.levels)
+      and levels == loaded
+      and last sets_text.parse returned catalog
+      and replacements.catalog.sets == catalog.sets
+      and if options.replacements is none {
+        replacements.follows([])
+      } else {
+        last changes_text.parse_rules returned rules and replacements.follows(rules)
+      }
+  }
+
+  // Nothing is saved unless every level was synced, and then they're all saved in one go.
+  claim before files.save_levels(levels, folder) {
+    last syncing.sync returned synced
+      and levels == synced.game.levels
+      and identical(folder, options.out)
+  }
+
+  claim never uses files except [files.read, files.save_levels]
+  claim files.save_levels.calls.size <= 1
+  claim if succeeds { files.save_levels returned _ }
+
+  // There's a report, and it's about the updated levels.
+  claim if succeeds { print_report returned _ }
+  claim before print_report(game) {
+    last syncing.sync returned synced
+      and game.levels == synced.game.levels
+      and game.catalog.sets == synced.game.catalog.sets
+  }
+
   new_names = options.levels.map(file => files.name_in(options.out, file.text()))
   require_distinct(new_names)
 
-  levels = options.levels.map(file => files.load_level(file))
+  levels = files.load_levels(options.levels)
   catalog = files.parse_text(options.sets, text => sets_text.parse(text))
   replacements = match options.replacements {
     some(file) =>
@@ -238,4 +277,10 @@ fn main() -> u8 {
   }
 
   0
+}
+
+// ## The terms of the claims
+
+spec fn was_read(file: cli.File, text: Str) -> Bool {
+  any io.read(path, _) returned contents { path == file.path() and contents == text.bytes }
 }
