@@ -101,7 +101,6 @@ fn unsettled_chain(
 
   var chain: List<Rule> = [first], passed = Set<Text>()
   loop {
-    invariant is_chain(chain, by_tile) and chain[0] == first
     invariant every tile: Text {
       passed.has(tile) == any link in chain[..chain.size - 1] { link.tile == tile }
     }

@@ -56,10 +56,8 @@ pub fn sync(
 
   var updated = List<NamedLevel>(), tallies = List<Tally>(), obstacles = List<Text>()
   for index, named in levels {
-    invariant updated.size <= index
     invariant (updated.size == index)
       == every earlier in levels[..index] { sync_level(earlier, replacements, sets_name) returns _ }
-    invariant every each in updated { each.level.sets == replacements.catalog.sets }
     invariant if updated.size == index {
       every at, each in updated {
         each.name == new_names[at]
@@ -109,7 +107,6 @@ fn renumbering_for(take before: Catalog, replacements: Replacements) -> Renumber
 
   var removals = List<Removal>()
   for index, tile in before.names {
-    invariant if before.sets == replacements.catalog.sets { removals.is_empty() }
     invariant every name: Name, point: Point {
       wanted(:picture(name, point), removals)
         == if before.names[..index].has(name) {

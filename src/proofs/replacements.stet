@@ -31,9 +31,7 @@ proof fn one_more_link(link: Rule, ends: Map<Text, Replacement>, rules: [Rule], 
   claim comes_to(link.tile, end_of(link.replacement, ends), rules)
 
   end = end_of(link.replacement, ends)
-  prove rules.first_where(each => each.tile == link.tile) == link
   if link.replacement is :tile(other, orientation) and ends.get(other) is some(later) {
-    prove comes_to(other, later, rules)
     prove every steps: Steps {
       if comes_to_in(steps, other, later, rules) { comes_to(link.tile, end, rules) }
     } by {
@@ -43,8 +41,6 @@ proof fn one_more_link(link: Rule, ends: Map<Text, Replacement>, rules: [Rule], 
         prove followed(:picture(other, orientation.source_of(point)), rules, steps.count)
           == shown(later, orientation.source_of(point))
       }
-
-      prove comes_to_in(Steps { count: steps.count + 1 }, link.tile, end, rules)
     }
   } else {
     prove comes_to_in(Steps { count: 1 }, link.tile, end, rules)
@@ -92,10 +88,6 @@ proof fn traps_are_invalid(by_tile: Map<Text, Rule>, rules: [Rule], catalog: Cat
       if is_in(end, catalog) { not comes_to_in(steps, trap.tiles[0], end, rules) }
     } by {
       stays_in_trap(trap, trap.tiles[0], Point { x: 0, y: 0 }, steps.count, by_tile, rules, catalog)
-    }
-
-    prove every end: Replacement {
-      if is_in(end, catalog) { not comes_to(trap.tiles[0], end, rules) }
     }
   }
 }
