@@ -42,9 +42,9 @@ None.
 - In a rebase, a tile that's added under the name of a removed one is a new tile, and gets none of
   its cells. A sync goes only by names, and takes the two for the same tile.
 - A sync counts a cell of a missing tile as replaced, even if its number ends up the same.
-- Of several faults in a replacements file, one is reported. For a tile that's replaced twice, that's
-  the later line. For a chain that goes wrong, it's a line of the loop, or the line that names the
-  unknown tile, and never one that only leads there.
+- Of several faults in a replacements file, one is reported. For a tile that's replaced twice,
+  that's the later line. For a chain that goes wrong, it's a line of the loop, or the line that
+  names the unknown tile, and never one that only leads there.
 - A replacements file can't name a tile whose name the text files refuse, so a level that shows such
   a tile has to have it renamed before it can be synced.
 - "Still used" and "unused" go by the levels on the command line, and no others.
