@@ -1,5 +1,4 @@
 // These tests run the real main on a simulated machine.
-import arrays
 import file_details
 import server/scenarios {
   CommandResult, check_all_or_nothing, check_concurrent, read_file, read_file_bytes, run_command,
@@ -771,7 +770,7 @@ test "a rebase that loses no cell agrees with the model" (plans: LevelPlans, ste
 type OldLevels = List<(SetsPlan, LevelPlan)> where 1 <= it.size <= 3
 
 // Builds each level with its own sets and syncs them, and expects every byte to be the model's.
-fn compare_sync(old_levels: OldLevels, sets: SetsPlan, plans: [RulePlan; 8], skipped: [Tile]) {
+fn compare_sync(old_levels: OldLevels, sets: SetsPlan, plans: [RulePlan], skipped: [Tile]) {
   scenarios.run(main, autostart: false, () => {
     var current = Model.with_sets(sets), summary = ""
     rules = current.valid_rules(plans, skipped)
@@ -834,7 +833,7 @@ test "a long chain of flips agrees with the model" (links: [(Flip, u8); 8], cell
   cells =
     List.filled_by(8, at => CellPlan { number: at + 1, flips: [cell_flips[at]], is_packed: false })
   plan = LevelPlan { width: 4, height: 2, layers: [LayerPlan { cells, has_rows: true }] }
-  chain = arrays.map(links, ((flip, rank)) => RulePlan { other: 0, flips: [flip], rank })
+  chain = links.map(((flip, rank)) => RulePlan { other: 0, flips: [flip], rank })
   compare_sync([(all_tiles, plan)], only_a, chain, skipped: [])
 }
 

@@ -300,7 +300,8 @@ fn is_in_loop(first: Rule, rules: [Rule]) -> Bool {
 pub data RulePlan { other: u8, flips: Flips, rank: u8 }
 
 // Returns a valid file, which replaces each tile that these sets are missing unless it's skipped.
-pub fn Model.valid_rules(self, plans: [RulePlan; 8], skipped: [Tile]) -> List<Rule> {
+// There's a plan for each of the eight tiles.
+pub fn Model.valid_rules(self, plans: [RulePlan], skipped: [Tile]) -> List<Rule> {
   var rules = List<Rule>()
   for tile in Tile.all {
     if @tiles().has(tile) or skipped.has(tile) { continue }
