@@ -1,7 +1,9 @@
 # Notes
 
 ## Open questions
-None.
+- Should `--overwrite` be able to update levels in place, as in `rebase changes.txt game/hill.lvl -o
+  game --overwrite`? Its ticket lets FOLDER hold any levels, but rule 6 says that inputs are never
+  changed, and running that twice would apply the changes twice. So for now it's refused.
 
 ## Rules that must always hold
 1. After a rebase, every cell shows the same picture, the same way round, in the same place. Where I
@@ -18,6 +20,9 @@ None.
     round, and no unresolved cell starts to show a tile.
 11. Syncing a synced level again, with the same files, changes no byte of it.
 12. What an updated level holds never depends on which other levels were given.
+13. After a run with `--overwrite` succeeds, FOLDER holds exactly the files that the same run would
+    have written to a new folder.
+14. `--overwrite` never deletes or changes a file that holds anything other than a level.
 
 ## Other rules
 - An unresolved cell is one whose number is past the last tile of the last set. It's reported, and
@@ -52,6 +57,11 @@ None.
   or synced together. The folder that's to hold the `--out` folder has to exist.
 - A rebase or a sync refuses an `--out` that's `.` or a link, even to an empty folder, and a level
   whose file name has a control character.
+- `--overwrite` refuses a mistake in an input first (exit 1), then an entry of FOLDER that it may
+  not delete (3), and then a FOLDER that holds an input or the file that the report is printed to
+  (2). An input may have a hard link in FOLDER, since it doesn't lose anything by that.
+- Without `--overwrite`, only the refusal of a folder that isn't empty suggests it, and not that of
+  a file or a link.
 - A level that's named twice in a `report` has its unresolved cells listed and counted twice.
 - `build` refuses a mistake in a source first (exit 1), then an `--out` that's one of its sources or
   the file or pipe that the report is printed to (2), and then a file that it may not replace (3).
