@@ -127,15 +127,15 @@ fn receives_report(out: cli.File) -> Bool {
 fn require_replaceable(out: cli.File) {
   stat = io.stat(out.path()) else return
   if stat.kind is not :file { return }
+  if why_kept(out.path()) is some(why) { fail not_replaced(out, "it {why}") }
+}
 
+// Says why a regular file may not be replaced, or returns none if it may.
+fn why_kept(path: Path) -> Text? {
   var start = List.filled(level_file.signature.size, u8(0))
-  size = io.open(out.path()).read_at(0, edit start) catch e {
-    fail not_replaced(out, "it can't be read: {e.reason}")
-  }
-
-  if size > 0 and start[..size] != level_file.signature {
-    fail not_replaced(out, "it isn't a version 1 level file")
-  }
+  size = io.open(path).read_at(0, edit start) catch e { return "can't be read: {e.reason}" }
+  if size > 0 and start[..size] != level_file.signature { return "isn't a version 1 level file" }
+  none
 }
 
 fn not_replaced(out: cli.File, why: Str) -> Failure {
@@ -143,29 +143,90 @@ fn not_replaced(out: cli.File, why: Str) -> Failure {
 }
 
 // Saves the levels in a new folder, which appears with all of them or not at all. Each file is
-// named by the last part of its level's name.
-pub fn save_levels(levels: [NamedLevel], folder: cli.File) {
-  claim never uses files except [file_trees.save_tree_with, file_trees.TreeWriter.add_file]
+// named by the last part of its level's name. With `overwrite`, it may take the place of a folder
+// that holds only levels, and none of the inputs.
+pub fn save_levels(levels: [NamedLevel], folder: cli.File, overwrite: Bool, inputs: [cli.File]) {
+  claim never uses files except [
+    files.read,
+    file_trees.save_tree_with,
+    file_trees.TreeWriter.add_file,
+  ]
   claim before file_trees.save_tree_with(path, options, _) {
-    path == folder.path() and not options.replace_target
+    path == folder.path() and (overwrite or not options.replace_target)
   }
 
-  claim file_trees.save_tree_with.calls.size <= 1
+  // A save is only followed by another if it failed.
+  claim before file_trees.save_tree_with(_, _, _) { file_trees.save_tree_with never returned _ }
+  claim file_trees.save_tree_with.calls.size <= if overwrite { 2 } else { 1 }
   claim if succeeds { file_trees.save_tree_with returned _ }
 
+  {
+    // This comes first either way, so that `overwrite` makes no difference to a new or empty
+    // folder. It refuses any other before it writes anything.
+    save_tree(levels, folder, replace: false) catch error.Error(e) {
+      if not (overwrite and e.code == "exists" and is_full_folder(folder)) { fail e }
+      require_only_levels(folder)
+      require_outside(inputs, folder)
+      save_tree(levels, folder, replace: true)
+    }
+  } catch e {
+    fail match e {
+      Failure(failure) => failure
+      error.Error(cause) => not_saved(folder, why_not_saved(cause))
+      io.Error(cause) => not_saved(folder, "{cause.reason}")
+    }
+  }
+}
+
+fn save_tree(levels: [NamedLevel], folder: cli.File, replace: Bool) {
   options = system.TreeOptions {
     max_total_bytes: Size.largest(),
     mode: 0o666,
     allow_empty_target: true,
+    replace_target: replace,
   }
 
   file_trees.save_tree_with(folder.path(), options, (edit tree) => {
     for named in levels {
       tree.add_file(file_name(named.name), fill: add => add(level_file.encode(named.level)))
     }
-  }) catch e {
-    fail Failure { reason: :write_failed, message: "{folder.text()}: {why_not_saved(e)}" }
+
+    // Writing the levels takes time, in which something else may have been put in the old folder.
+    if replace { require_only_levels(folder) }
+  })
+}
+
+// Whether this is a folder that isn't empty. Unlike a stat, a walk won't follow `link/`.
+fn is_full_folder(folder: cli.File) -> Bool {
+  var is_full = false
+  file_trees.walk(folder.path(), entry => {
+    is_full = not entry.relative_path.is_empty()
+    if is_full { :stop } else { :enter }
+  }) catch io.Error { reason: :missing | :not_folder, .. } {}
+
+  is_full
+}
+
+fn require_only_levels(folder: cli.File) {
+  for name in io.list_names(folder.path()) {
+    path: Path = "{folder.path()}/{name}"
+    stat = io.stat_no_follow(path) else continue
+    why = if stat.kind is :file { why_kept(path) else continue } else { "isn't a regular file" }
+    fail not_replaced(folder, "{name_in(folder, name)} {why}")
   }
+}
+
+fn require_outside(inputs: [cli.File], folder: cli.File) {
+  for input in inputs {
+    if io.is_within(input.path(), folder.path()) {
+      message = "{folder.text()}: --out holds {input.text()}, which is one of the inputs"
+      fail Failure { reason: :usage, message }
+    }
+  }
+}
+
+fn not_saved(folder: cli.File, why: Str) -> Failure {
+  Failure { reason: :write_failed, message: "{folder.text()}: {why}" }
 }
 
 fn why_not_saved(e: error.Error) -> Text {

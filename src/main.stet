@@ -38,13 +38,15 @@ data Build {
 data Rebase {
   changes: cli.File,
   levels: LevelFiles,
-  out: cli.File,  // the new folder for the updated levels
+  out: cli.File,    // the new folder for the updated levels
+  overwrite: Bool,  // replace FOLDER if it holds only levels
 }
 
 data Sync {
   sets: cli.File,
   levels: LevelFiles,
   out: cli.File,            // the new folder for the updated levels
+  overwrite: Bool,          // replace FOLDER if it holds only levels
   replacements: cli.File?,  // what to show in place of the tiles that SETS is missing
 }
 
@@ -114,10 +116,11 @@ fn rebase(options: Rebase) {
   }
 
   // Nothing is saved unless every level was rewritten, and then they're all saved in one go.
-  claim before files.save_levels(levels, folder) {
+  claim before files.save_levels(levels, folder, overwrite, _) {
     last Game.rebased returned some(updated)
       and levels == updated.levels
       and identical(folder, options.out)
+      and overwrite == options.overwrite
   }
 
   claim never uses files except [files.read, files.save_levels]
@@ -145,7 +148,8 @@ fn rebase(options: Rebase) {
     fail blocked_by(obstacles)
   }
 
-  files.save_levels(updated.levels, options.out)
+  inputs = [options.changes] + options.levels
+  files.save_levels(updated.levels, options.out, options.overwrite, inputs)
   print_report(updated)
 }
 
@@ -171,10 +175,11 @@ fn sync(options: Sync) {
   }
 
   // Nothing is saved unless every level was synced, and then they're all saved in one go.
-  claim before files.save_levels(levels, folder) {
+  claim before files.save_levels(levels, folder, overwrite, _) {
     last syncing.sync returned synced
       and levels == synced.game.levels
       and identical(folder, options.out)
+      and overwrite == options.overwrite
   }
 
   claim never uses files except [files.read, files.save_levels]
@@ -207,7 +212,9 @@ fn sync(options: Sync) {
     }
   }
 
-  files.save_levels(synced.game.levels, options.out)
+  var inputs = [options.sets] + options.levels
+  if options.replacements is some(file) { inputs.push(file) }
+  files.save_levels(synced.game.levels, options.out, options.overwrite, inputs)
   files.print(synced.summary())
   print_report(synced.game)
 }

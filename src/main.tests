@@ -1,5 +1,6 @@
 // These tests run the real main on a simulated machine.
 import file_details
+import io
 import server/scenarios {
   CommandResult, check_all_or_nothing, check_concurrent, read_file, read_file_bytes, run_command,
   write_file,
@@ -713,6 +714,137 @@ test "a sync and another command don't mix their levels in one folder" with scen
     write_file("changes.txt", "add moss before grass")
     other = each("sync others.txt cave.lvl hill.lvl -o new", "rebase changes.txt cave.lvl -o new")
     check_concurrent("sync sets.txt cave.lvl hill.lvl -o new", other, busy: ["in progress"])
+  })
+}
+
+// Runs a test's commands on a machine whose folder `game` has a level, a stale one and a stub.
+fn with_game(scene: fn()) {
+  sources: [(Str, [u8])] = [
+    ("sets.txt", "terrain: grass dirt ramp\nprops: torch\n"),
+    ("hill.txt", "size 3 1\nlayer ground\nrow grass ramp:h torch\n"),
+    ("cave.txt", "size 2 2\nlayer ground\nat 1 1 dirt\n"),
+    ("changes.txt", "add sand after grass\n"),
+    ("current.txt", "props: torch chest\nterrain: grass ramp\n"),
+    ("small.txt", "terrain: grass\nprops: torch\n"),
+    ("game/stub.lvl", ""),
+  ]
+
+  scenarios.run(main, autostart: false, files: sources, () => {
+    expect run_command("build sets.txt hill.txt -o hill.lvl") == CommandResult {
+      stdout: "hill.lvl: layer ground is dense, 12 bytes\nunresolved cells: 0\n",
+    }
+
+    expect run_command("build sets.txt cave.txt -o cave.lvl") == CommandResult {
+      stdout: "cave.lvl: layer ground is sparse, 12 bytes\nunresolved cells: 0\n",
+    }
+
+    expect run_command("build sets.txt hill.txt -o game/hill.lvl").exit_code == 0
+    expect run_command("build sets.txt cave.txt -o game/stale.lvl").exit_code == 0
+    scene()
+  })
+}
+
+// Each command that takes --overwrite, with its inputs.
+const updates: List<Text> = ["rebase changes.txt hill.lvl cave.lvl", "sync current.txt hill.lvl"]
+
+// Returns each entry's name, with its bytes if it's a file.
+fn contents_of(folder: Str) -> List<(Text, List<u8>?)> {
+  io.list_names("./{folder}").map(name => (copy name, read_file_bytes("{folder}/{name}")))
+}
+
+// Expects a command to be stopped, and to leave `game` as it was and nothing beside it.
+fn expect_refusal(command: Str, refusal: CommandResult) {
+  before = (contents_of("game"), io.list_names("."))
+  expect run_command(command) == refusal
+  expect (contents_of("game"), io.list_names(".")) == before
+}
+
+test "--overwrite writes to one folder again and again" with scenarios {
+  with_game(() => {
+    expect run_command("rebase changes.txt hill.lvl cave.lvl -o game --overwrite")
+      == CommandResult {
+        stdout: """
+          game/hill.lvl: layer ground is dense, 12 bytes
+          game/cave.lvl: layer ground is sparse, 12 bytes
+          unused tiles: 1
+            terrain: sand
+          unresolved cells: 0
+
+          """,
+      }
+
+    synced = """
+      game/hill.lvl: layer ground is dense, 12 bytes
+      unused tiles: 1
+        props: chest
+      unresolved cells: 0
+
+      """
+    expect run_command("sync current.txt hill.lvl --overwrite -o game")
+      == CommandResult { stdout: "game/hill.lvl: 3 renumbered, 0 replaced\n{synced}" }
+    expect run_command("show game/cave.lvl") == stopped(2, "game/cave.lvl: no such file or folder")
+
+    expect_refusal("sync small.txt hill.lvl -o game --overwrite", stopped(1, """
+      small.txt: ramp is missing and needs a replacement, for 1 cell, starting in hill.lvl, layer ground, at 1 0
+      No level was written.
+      """))
+    expect run_command("report game/hill.lvl") == CommandResult { stdout: synced }
+
+    write_file("docs/hill.lvl", "")
+    write_file("docs/notes.txt", "Ideas for the cave.\n")
+    expect run_command("rebase changes.txt hill.lvl -o docs --overwrite")
+      == stopped(3, "docs: it wasn't replaced, since docs/notes.txt isn't a version 1 level file")
+  })
+}
+
+fn kept(why: Str) -> CommandResult { stopped(3, "game: it wasn't replaced, since {why}") }
+
+test "a mistake in an input is reported before what FOLDER holds" with scenarios {
+  with_game(() => {
+    write_file("game/notes.txt", "notes")
+    write_file("typo.txt", "remove chests")
+    expect_refusal(
+      "rebase typo.txt hill.lvl -o game --overwrite",
+      stopped(1, "typo.txt:1: there's no tile named chests at this point"),
+    )
+    expect_refusal(
+      "sync current.txt hill.txt -o game --overwrite",
+      stopped(1, "hill.txt: this isn't a level file"),
+    )
+  })
+}
+
+test "--overwrite won't delete an input" with scenarios {
+  with_game(() => {
+    file_details.make_symlink("game/hill.lvl", "link.lvl")
+    file_details.make_symlink("game", "linked")
+    write_file("bare.txt", "size 1 1")
+    expect run_command("build sets.txt bare.txt -o bare.lvl").exit_code == 0
+
+    // The stub is empty, so it's a valid file of changes, sets or replacements.
+    (command, input) = each(
+      ("rebase changes.txt cave.lvl game/hill.lvl", "game/hill.lvl"),
+      ("rebase changes.txt link.lvl", "link.lvl"),
+      ("rebase game/stub.lvl hill.lvl", "game/stub.lvl"),
+      ("sync sets.txt linked/stale.lvl hill.lvl", "linked/stale.lvl"),
+      ("sync game/stub.lvl bare.lvl", "game/stub.lvl"),
+      ("sync sets.txt hill.lvl --replacements game/stub.lvl", "game/stub.lvl"),
+    )
+    out = each("game", "./game/", "linked/../game")
+    expect_refusal(
+      "{command} -o {out} --overwrite",
+      stopped(2, "{out}: --out holds {input}, which is one of the inputs"),
+    )
+  })
+}
+
+test "a text file in FOLDER is refused as one, even if it's an input" with scenarios {
+  with_game(() => {
+    write_file("game/changes.txt", "add sand after grass")
+    expect_refusal(
+      "rebase game/changes.txt game/hill.lvl -o game --overwrite",
+      kept("game/changes.txt isn't a version 1 level file"),
+    )
   })
 }
 
