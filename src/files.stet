@@ -164,7 +164,11 @@ pub fn save_levels(levels: [NamedLevel], folder: cli.File, overwrite: Bool, inpu
     // This comes first either way, so that `overwrite` makes no difference to a new or empty
     // folder. It refuses any other before it writes anything.
     save_tree(levels, folder, replace: false) catch error.Error(e) {
-      if not (overwrite and e.code == "exists" and is_full_folder(folder)) { fail e }
+      if e.code != "exists" or not is_full_folder(folder) { fail e }
+      if not overwrite {
+        fail not_saved(folder, "{why_not_saved(e)}: use --overwrite to replace the levels in it")
+      }
+
       require_only_levels(folder)
       require_outside(inputs, folder)
       save_tree(levels, folder, replace: true)

@@ -421,12 +421,17 @@ test "an unresolved number that can't shift is refused" with scenarios {
   })
 }
 
+const already_exists = "it already exists, and --out needs a new or empty folder"
+
+fn not_empty(out: Str) -> CommandResult {
+  stopped(3, "{out}: {already_exists}: use --overwrite to replace the levels in it")
+}
+
 test "rebase never replaces a file" with scenarios {
   with_cave(() => {
     write_file("changes.txt", changes)
     write_file("old/cave.lvl", read_file_bytes("cave.lvl") else panic("the cave was built"))
-    expect run_command("rebase changes.txt old/cave.lvl -o old")
-      == stopped(3, "old: it already exists, and --out needs a new or empty folder")
+    expect run_command("rebase changes.txt old/cave.lvl -o old") == not_empty("old")
     for input in ["old/cave.lvl", "changes.txt"] {
       expect run_command("rebase changes.txt old/cave.lvl -o {input}")
         == stopped(3, "{input}: it already exists, and --out needs a new or empty folder")
@@ -794,6 +799,31 @@ test "--overwrite writes to one folder again and again" with scenarios {
     write_file("docs/notes.txt", "Ideas for the cave.\n")
     expect run_command("rebase changes.txt hill.lvl -o docs --overwrite")
       == stopped(3, "docs: it wasn't replaced, since docs/notes.txt isn't a version 1 level file")
+  })
+}
+
+test "a folder that isn't empty is refused without --overwrite, which is suggested" with scenarios {
+  with_game(() => {
+    out = each("game", "game/")
+    expect_refusal("{each(updates)} -o {out}", not_empty(out))
+  })
+}
+
+test "a file, a link and `.` are refused alike, with --overwrite or without" with scenarios {
+  with_game(() => {
+    file_details.make_symlink("game", "link")
+    file_details.make_symlink("nowhere", "broken")
+    command = "{each(updates)} {each("", "--overwrite")}"
+    for out in ["game/hill.lvl", "game/stub.lvl", "link", "link/", "broken"] {
+      expect_refusal("{command} -o {out}", stopped(3, "{out}: {already_exists}"))
+    }
+
+    for out in [".", "game/.", "link/."] {
+      expect_refusal(
+        "{command} -o {out}",
+        stopped(3, "{out}: the path or the operation is invalid"),
+      )
+    }
   })
 }
 
