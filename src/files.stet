@@ -200,13 +200,16 @@ fn save_tree(levels: [NamedLevel], folder: cli.File, replace: Bool) {
   })
 }
 
-// Whether this is a folder that isn't empty. Unlike a stat, a walk won't follow `link/`.
+// Whether this is a folder that isn't empty, or can't be seen to be. Unlike a stat, a walk won't
+// follow `link/`.
 fn is_full_folder(folder: cli.File) -> Bool {
   var is_full = false
   file_trees.walk(folder.path(), entry => {
-    is_full = not entry.relative_path.is_empty()
+    is_full = entry.event is :failed(_) or not entry.relative_path.is_empty()
     if is_full { :stop } else { :enter }
-  }) catch io.Error { reason: :missing | :not_folder, .. } {}
+  }) catch e {
+    return e.reason is not :missing | :not_folder
+  }
 
   is_full
 }

@@ -829,6 +829,107 @@ test "a file, a link and `.` are refused alike, with --overwrite or without" wit
 
 fn kept(why: Str) -> CommandResult { stopped(3, "game: it wasn't replaced, since {why}") }
 
+test "--overwrite keeps a folder with a file that isn't a level, hidden or not" with scenarios {
+  with_game(() => {
+    name = each(".notes", "hill.lvl", "zoo.lvl")
+    write_file("game/{name}", each("\n", "TLVL", "TLVL\u{2}more", " TLVL\u{1}"))
+    expect_refusal(
+      "{each(updates)} -o game --overwrite",
+      kept("game/{name} isn't a version 1 level file"),
+    )
+  })
+}
+
+test "--overwrite keeps a folder with anything but regular files" with scenarios {
+  with_game(() => {
+    match each(0..5) {
+      0 => io.make_folders("game/odd")
+      1 => write_file("game/odd/deep.lvl", "TLVL\u{1}")
+      2 => file_details.make_symlink("hill.lvl", "game/odd")
+      3 => file_details.make_symlink("nowhere", "game/odd")
+      else => file_details.make_pipe("game/odd", 0o666)
+    }
+
+    expect_refusal("{each(updates)} -o game --overwrite", kept("game/odd isn't a regular file"))
+  })
+}
+
+test "--overwrite keeps a folder with a file that it can't read" with scenarios {
+  with_game(() => {
+    name = each("stale.lvl", "stub.lvl")
+    file_details.chmod("game/{name}", 0o200)
+    expect_refusal(
+      "{each(updates)} -o game --overwrite",
+      kept("game/{name} can't be read: access is denied"),
+    )
+  })
+}
+
+test "--overwrite keeps a folder that it can't list" with scenarios {
+  with_game(() => {
+    before = contents_of("game")
+    file_details.chmod("game", each(0o300, 0))
+    expect run_command("{updates[0]} -o game") == not_empty("game")
+    expect run_command("{each(updates)} -o game --overwrite")
+      == stopped(3, "game: access is denied")
+    file_details.chmod("game", 0o700)
+    expect contents_of("game") == before
+  })
+}
+
+test "--overwrite makes no difference to a new or empty folder" with scenarios {
+  with_game(() => {
+    command = "{each(updates)} -o new"
+    expected = (run_command(command), contents_of("new"))
+    io.remove_tree("new")
+    if each(false, true) {
+      // A folder with a group of its own may be filled, though it couldn't be replaced.
+      io.make_folders("new")
+      file_details.chown("new", none, 5)
+      file_details.chmod("new", 0o770)
+    }
+
+    expect (run_command("{command} --overwrite"), contents_of("new")) == expected
+  })
+}
+
+type OldName = hill | cave | other | hidden
+
+// A file's contents are the first bytes of the signature, and then any others.
+data OldFile { name: OldName, signature_size: SignatureSize, rest: List<u8> }
+type SignatureSize = Int where 0 <= it <= 9
+
+test "--overwrite gives what a new folder would get, or keeps every file" (old_files: List<OldFile>)
+    with scenarios {
+  with_game(() => {
+    command = "{each(updates)} -o new"
+    expected = (run_command(command), contents_of("new"))
+    io.remove_tree("new")
+
+    var old_contents = Map<Text, List<u8>>()
+    for file in old_files {
+      name = if file.name is :hidden { ".hidden" } else { "{file.name}.lvl" }
+      old_contents[name] = concat(["TLVL\u{1}".first_bytes(file.signature_size), file.rest])
+    }
+
+    var others = List<Text>()
+    for name, contents in old_contents {
+      write_file("new/{name}", contents)
+      if not (contents.is_empty() or contents.starts_with("TLVL\u{1}")) { others.push(name) }
+    }
+
+    outcome = run_command("{command} --overwrite")
+    if others.min() is some(first) {
+      expect outcome
+        == stopped(3, "new: it wasn't replaced, since new/{first} isn't a version 1 level file")
+      expect contents_of("new").size == old_contents.size
+      for name, contents in old_contents { expect read_file_bytes("new/{name}") == contents }
+    } else {
+      expect (outcome, contents_of("new")) == expected
+    }
+  })
+}
+
 test "a mistake in an input is reported before what FOLDER holds" with scenarios {
   with_game(() => {
     write_file("game/notes.txt", "notes")
