@@ -60,8 +60,7 @@
 - `--overwrite` refuses a mistake in an input first (exit 1), then an entry of FOLDER that it may
   not delete (3), and then a FOLDER that holds an input or the file that the report is printed to
   (2). An input may have a hard link in FOLDER, since it doesn't lose anything by that.
-- Without `--overwrite`, only the refusal of a folder that isn't empty suggests it, and not that of
-  a file or a link.
+- The refusal of an `--out` that's a file or a link doesn't suggest `--overwrite`.
 - A level that's named twice in a `report` has its unresolved cells listed and counted twice.
 - `build` refuses a mistake in a source first (exit 1), then an `--out` that's one of its sources or
   the file or pipe that the report is printed to (2), and then a file that it may not replace (3).

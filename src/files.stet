@@ -127,15 +127,19 @@ fn receives_report(out: cli.File) -> Bool {
 fn require_replaceable(out: cli.File) {
   stat = io.stat(out.path()) else return
   if stat.kind is not :file { return }
-  if why_kept(out.path()) is some(why) { fail not_replaced(out, "it {why}") }
+
+  is_level = is_empty_or_level(out.path()) catch e {
+    fail not_replaced(out, "it can't be read: {e.reason}")
+  }
+
+  if not is_level { fail not_replaced(out, "it isn't a version 1 level file") }
 }
 
-// Says why a regular file may not be replaced, or returns none if it may.
-fn why_kept(path: Path) -> Text? {
+// Judges a regular file by its first bytes.
+fn is_empty_or_level(path: Path) -> Bool {
   var start = List.filled(level_file.signature.size, u8(0))
-  size = io.open(path).read_at(0, edit start) catch e { return "can't be read: {e.reason}" }
-  if size > 0 and start[..size] != level_file.signature { return "isn't a version 1 level file" }
-  none
+  size = io.open(path).read_at(0, edit start)
+  size == 0 or start[..size] == level_file.signature
 }
 
 fn not_replaced(out: cli.File, why: Str) -> Failure {
@@ -164,7 +168,7 @@ pub fn save_levels(levels: [NamedLevel], folder: cli.File, overwrite: Bool, inpu
     // This comes first either way, so that `overwrite` makes no difference to a new or empty
     // folder. It refuses any other before it writes anything.
     save_tree(levels, folder, replace: false) catch error.Error(e) {
-      if e.code != "exists" or not is_full_folder(folder) { fail e }
+      if e.code != "exists" or not is_folder(folder) { fail e }
       if not overwrite {
         fail not_saved(folder, "{why_not_saved(e)}: use --overwrite to replace the levels in it")
       }
@@ -200,27 +204,35 @@ fn save_tree(levels: [NamedLevel], folder: cli.File, replace: Bool) {
   })
 }
 
-// Whether this is a folder that isn't empty, or can't be seen to be. Unlike a stat, a walk won't
-// follow `link/`.
-fn is_full_folder(folder: cli.File) -> Bool {
-  var is_full = false
-  file_trees.walk(folder.path(), entry => {
-    is_full = entry.event is :failed(_) or not entry.relative_path.is_empty()
-    if is_full { :stop } else { :enter }
-  }) catch e {
+// A stat won't do here, since it follows a link that's named with a slash at its end.
+fn is_folder(folder: cli.File) -> Bool {
+  file_trees.walk(folder.path(), _ => :stop) catch e {
     return e.reason is not :missing | :not_folder
   }
 
-  is_full
+  true
 }
 
 fn require_only_levels(folder: cli.File) {
   for name in io.list_names(folder.path()) {
-    path: Path = "{folder.path()}/{name}"
-    stat = io.stat_no_follow(path) else continue
-    why = if stat.kind is :file { why_kept(path) else continue } else { "isn't a regular file" }
-    fail not_replaced(folder, "{name_in(folder, name)} {why}")
+    if why_kept("{folder.path()}/{name}") is some(why) {
+      fail not_replaced(folder, "{name_in(folder, name)} {why}")
+    }
   }
+}
+
+// Says why a folder's entry may not be deleted. Returns none if it may be, or if it has just gone,
+// as when another run overwrites the folder.
+fn why_kept(path: Path) -> Text? {
+  {
+    stat = try io.stat_no_follow(path)
+    if stat.kind is not :file { return "isn't a regular file" }
+    if not is_empty_or_level(path) { return "isn't a version 1 level file" }
+  } catch e {
+    if e.reason is not :missing { return "can't be read: {e.reason}" }
+  }
+
+  none
 }
 
 fn require_outside(inputs: [cli.File], folder: cli.File) {

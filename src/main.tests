@@ -1,6 +1,7 @@
 // These tests run the real main on a simulated machine.
 import file_details
 import io
+import sim
 import server/scenarios {
   CommandResult, check_all_or_nothing, check_concurrent, read_file, read_file_bytes, run_command,
   write_file,
@@ -976,6 +977,52 @@ test "a text file in FOLDER is refused as one, even if it's an input" with scena
       "rebase game/changes.txt game/hill.lvl -o game --overwrite",
       kept("game/changes.txt isn't a version 1 level file"),
     )
+  })
+}
+
+test "whatever fails, --overwrite leaves all of the old levels or all of the new" with scenarios {
+  set_time_limit(120s)
+  with_game(() => check_all_or_nothing("{each(updates)} -o game --overwrite"))
+}
+
+test "two runs with --overwrite don't mix their levels" with scenarios {
+  with_game(() => {
+    // A save also gives way, as busy, to one that swaps the folder while it's being looked at.
+    out = each("game", "new")
+    check_concurrent(
+      "{updates[0]} -o {out} --overwrite",
+      "{updates[1]} -o {out} --overwrite",
+      busy: ["in progress", "{out}: it's busy"],
+    )
+  })
+}
+
+// The levels are written inside a hidden folder beside `game`.
+fn is_being_written(name: Str) -> Bool {
+  io
+    .walk(".", _ => true)
+    .any(entry => entry.name.starts_with(".partial-tree-of-game/") and entry.name.ends_with(name))
+}
+
+test "a file that's put in FOLDER before the last level is written is kept" with scenarios {
+  with_game(() => {
+    operation = each(1..=120)
+    (outcome, was_in_time) = sim.pause_at_file_operation(
+      operation,
+      1m,
+      () => run_command("rebase changes.txt hill.lvl cave.lvl -o game --overwrite"),
+      _ => {
+        if io.exists("game/cave.lvl") or is_being_written("cave.lvl") { return false }
+        write_file("game/notes.txt", "notes")
+        true
+      },
+    )
+
+    if operation == 120 { expect was_in_time != true }  // So no operation was left out.
+    if was_in_time == true {
+      expect outcome == kept("game/notes.txt isn't a version 1 level file")
+      expect io.list_names("game") == ["hill.lvl", "notes.txt", "stale.lvl", "stub.lvl"]
+    }
   })
 }
 
