@@ -2,6 +2,7 @@
 
 import cli
 import error
+import file_details
 import file_trees
 import io
 import system
@@ -235,13 +236,31 @@ fn why_kept(path: Path) -> Text? {
   none
 }
 
+// Replacing the folder mustn't delete an input, or the empty file that a shell made for the report.
 fn require_outside(inputs: [cli.File], folder: cli.File) {
   for input in inputs {
-    if io.is_within(input.path(), folder.path()) {
+    if is_in(input.path(), folder) {
       message = "{folder.text()}: --out holds {input.text()}, which is one of the inputs"
       fail Failure { reason: :usage, message }
     }
   }
+
+  report_file = io.stat("/dev/stdout") else return
+  if io.list(folder.path()).any(entry => entry.stat.is_same_file(report_file)) {
+    message = "{folder.text()}: --out holds the file that the report is printed to"
+    fail Failure { reason: :usage, message }
+  }
+}
+
+// Whether an input would go with the folder. One that just has a hard link there wouldn't.
+fn is_in(path: Path, folder: cli.File) -> Bool {
+  // A pipe or a deleted file, such as /dev/fd/3 may be, has no real path.
+  details = file_details.metadata(path, follow: true) else return false
+  if details.kind is not :file or details.links == 0 { return false }
+
+  // Paths are compared only to tell hard links apart, since a folder may be mounted in two places.
+  io.is_same_file(path, "{folder.path()}/{file_name(io.real_path(path))}")
+    and (details.links == 1 or io.is_within(path, folder.path()))
 }
 
 fn not_saved(folder: cli.File, why: Str) -> Failure {

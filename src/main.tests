@@ -3,8 +3,8 @@ import file_details
 import io
 import sim
 import server/scenarios {
-  CommandResult, check_all_or_nothing, check_concurrent, read_file, read_file_bytes, run_command,
-  write_file,
+  CommandResult, check_all_or_nothing, check_concurrent, main_host, read_file, read_file_bytes,
+  run_command, write_file,
 }
 import ./level { Grid, Level }
 import ./level_file
@@ -967,6 +967,31 @@ test "--overwrite won't delete an input" with scenarios {
       "{command} -o {out} --overwrite",
       stopped(2, "{out}: --out holds {input}, which is one of the inputs"),
     )
+  })
+}
+
+test "--overwrite won't delete an input that's spelled in another case" with scenarios {
+  with_game(() => {
+    main_host().edit_disk((edit disk) => disk.ignores_case = true)
+    expect_refusal(
+      "rebase changes.txt game/hill.lvl -o Game --overwrite",
+      stopped(2, "Game: --out holds game/hill.lvl, which is one of the inputs"),
+    )
+  })
+}
+
+test "of two hard links to a level, the one that's outside FOLDER may be an input" with scenarios {
+  with_game(() => {
+    before = read_file_bytes("cave.lvl")
+    file_details.make_hard_link("cave.lvl", "game/cave.lvl")
+    expect_refusal(
+      "rebase changes.txt game/cave.lvl -o game --overwrite",
+      stopped(2, "game: --out holds game/cave.lvl, which is one of the inputs"),
+    )
+
+    expect run_command("rebase changes.txt cave.lvl -o game --overwrite").exit_code == 0
+    expect read_file_bytes("cave.lvl") == before
+    expect io.list_names("game") == ["cave.lvl"] and read_file_bytes("game/cave.lvl") != before
   })
 }
 

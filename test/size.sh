@@ -56,6 +56,14 @@ sed -n 4p out | grep -q '^row last  *last:h  *last '
 timed sync current synced/dense.lvl synced/sparse.lvl -o again --replacements replacements
 diff -r synced again
 
+# The same levels take the place of 10,000 stale ones.
+mkdir crowded
+awk 'BEGIN { for (n = 0; n < 10000; n++) { f = "crowded/" n; printf "TLVL\001" > f; close(f) } }'
+timed sync current dense.lvl new/sparse.lvl -o crowded --replacements replacements --overwrite
+diff -r synced crowded
+timed rebase changes dense.lvl sparse.lvl -o crowded --overwrite
+diff -r new crowded
+
 # Without the replacements, each of the 50,000 tiles gets a line.
 code=0
 "$PROGRAM" sync current dense.lvl -o refused 2> out || code=$?
