@@ -160,6 +160,15 @@ pub fn save_levels(levels: [NamedLevel], folder: cli.File, overwrite: Bool, inpu
     path == folder.path() and (overwrite or not options.replace_target)
   }
 
+  // A folder is replaced only once its entries and the inputs have been checked.
+  claim before file_trees.save_tree_with(_, options, _) {
+    if options.replace_target { holds_only_levels(folder) }
+  }
+
+  claim before file_trees.save_tree_with(_, options, _) {
+    if options.replace_target { are_outside(inputs, folder) }
+  }
+
   // A save is only followed by another if it failed.
   claim before file_trees.save_tree_with(_, _, _) { file_trees.save_tree_with never returned _ }
   claim file_trees.save_tree_with.calls.size <= if overwrite { 2 } else { 1 }
@@ -215,8 +224,10 @@ fn is_folder(folder: cli.File) -> Bool {
 }
 
 fn require_only_levels(folder: cli.File) {
+  claim if succeeds { holds_only_levels(folder) }
+
   for name in io.list_names(folder.path()) {
-    if why_kept("{folder.path()}/{name}") is some(why) {
+    if why_kept(path_in(folder, name)) is some(why) {
       fail not_replaced(folder, "{name_in(folder, name)} {why}")
     }
   }
@@ -238,6 +249,8 @@ fn why_kept(path: Path) -> Text? {
 
 // Replacing the folder mustn't delete an input, or the empty file that a shell made for the report.
 fn require_outside(inputs: [cli.File], folder: cli.File) {
+  claim if succeeds { are_outside(inputs, folder) }
+
   for input in inputs {
     if is_in(input.path(), folder) {
       message = "{folder.text()}: --out holds {input.text()}, which is one of the inputs"
@@ -259,9 +272,11 @@ fn is_in(path: Path, folder: cli.File) -> Bool {
   if details.kind is not :file or details.links == 0 { return false }
 
   // Paths are compared only to tell hard links apart, since a folder may be mounted in two places.
-  io.is_same_file(path, "{folder.path()}/{file_name(io.real_path(path))}")
+  io.is_same_file(path, path_in(folder, file_name(io.real_path(path))))
     and (details.links == 1 or io.is_within(path, folder.path()))
 }
+
+fn path_in(folder: cli.File, name: Str) -> Path { "{folder.path()}/{name}" }
 
 fn not_saved(folder: cli.File, why: Str) -> Failure {
   Failure { reason: :write_failed, message: "{folder.text()}: {why}" }
@@ -310,4 +325,28 @@ spec fn holds_at_most_a_level(path: Path) -> Bool {
         }
       }
     }
+}
+
+// Whether each name in the folder's latest listing has been found to be safe to delete.
+spec fn holds_only_levels(folder: cli.File) -> Bool {
+  last io.list_names(folder.path()) returned names
+    and every name in names { is_at_most_a_level(path_in(folder, name)) }
+}
+
+// Whether the system has said that nothing is there, or else that it's a regular file, and what's
+// been read of it shows that it's empty or begins as a level does.
+spec fn is_at_most_a_level(path: Path) -> Bool {
+  io.stat_no_follow(path) returned none
+    or (any io.stat_no_follow(at) failed e { at == path and e.reason is :missing })
+    or (any is_empty_or_level(at) failed e { at == path and e.reason is :missing })
+    or (any io.stat_no_follow(at) returned some(stat) { at == path and stat.kind is :file })
+      and every contents: List<u8> {
+        if io.holds(path.display(), contents) {
+          contents.is_empty() or contents.starts_with("TLVL\u{1}")
+        }
+      }
+}
+
+spec fn are_outside(inputs: [cli.File], folder: cli.File) -> Bool {
+  every input in inputs { is_in(input.path(), folder) returned false }
 }

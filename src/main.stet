@@ -123,6 +123,11 @@ fn rebase(options: Rebase) {
       and overwrite == options.overwrite
   }
 
+  // Every input is protected from --overwrite.
+  claim before files.save_levels(_, _, _, inputs) {
+    is_among(options.changes, inputs) and every level in options.levels { is_among(level, inputs) }
+  }
+
   claim never uses files except [files.read, files.save_levels]
   claim files.save_levels.calls.size <= 1
   claim if succeeds { files.save_levels returned _ }
@@ -180,6 +185,13 @@ fn sync(options: Sync) {
       and levels == synced.game.levels
       and identical(folder, options.out)
       and overwrite == options.overwrite
+  }
+
+  // Every input is protected from --overwrite.
+  claim before files.save_levels(_, _, _, inputs) {
+    is_among(options.sets, inputs)
+      and (every level in options.levels { is_among(level, inputs) })
+      and if options.replacements is some(file) { is_among(file, inputs) }
   }
 
   claim never uses files except [files.read, files.save_levels]
@@ -290,4 +302,8 @@ fn main() -> u8 {
 
 spec fn was_read(file: cli.File, text: Str) -> Bool {
   any io.read(path, _) returned contents { path == file.path() and contents == text.bytes }
+}
+
+spec fn is_among(file: cli.File, inputs: [cli.File]) -> Bool {
+  any input in inputs { identical(input, file) }
 }
