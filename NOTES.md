@@ -60,6 +60,8 @@
 - `--overwrite` refuses a mistake in an input first (exit 1), then an entry of FOLDER that it may
   not delete (3), and then a FOLDER that holds an input or the file that the report is printed to
   (2). An input may have a hard link in FOLDER, since it doesn't lose anything by that.
+- `--overwrite` won't replace another user's folder, or one whose group has rights of its own and
+  isn't the group that a new folder would get. It says that access is denied (exit 3).
 - The refusal of an `--out` that's a file or a link doesn't suggest `--overwrite`.
 - A level that's named twice in a `report` has its unresolved cells listed and counted twice.
 - `build` refuses a mistake in a source first (exit 1), then an `--out` that's one of its sources or
