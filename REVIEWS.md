@@ -57,3 +57,58 @@ Each sentence was read against its claims, and two said too much. In a scratch c
 src/files.stet were still proved when the save wrote only the first level, and when the check of
 FOLDER looked for each entry under a wrong name, and so took them all for gone. The committed
 program does neither. README.md is corrected in the next commit.
+
+## 2027-01-07, a second review, of commit 3d48f01
+**No new bug was found.** This review looked where the first didn't, and adds seven gaps to its six.
+
+### What was tried, on the built program
+- Files and folders that the user may not read, write or enter, and odd umasks. These ran as root
+  without its right to ignore file modes. Nothing was tried as a second user.
+- 502 odd names, each as an input level, as `build`'s output, as FOLDER, and as a text file in
+  FOLDER. Also spellings such as `./` and `link/./`, and paths near the system's longest. No text
+  file or input was lost, and no level was left out.
+- 20,000 garbled or shortened text files. None caused a panic, and each level that came of one was
+  built again, byte for byte, from what `sets` and `show` print.
+- 150 games rebased ten times each. Syncing any older level gave the last rebase's bytes.
+- Mistyped and repeated options, swapped operands, UTF-16, limits on open files and file size, and a
+  report to a terminal, a socket, a slow non-blocking pipe or a closed output.
+- Builds, reports and overwrites in one folder at once. Some builds were refused as busy, and no
+  report met a missing or damaged level.
+- A level of 1 GB (6 s, 4 GB of memory). A million scattered `at` lines, 200,000 tiles on one line
+  and 10,000 merges each took 2 s or less.
+
+### For the owner to decide, worst first
+The first three give wrong pictures with exit 0. The files are those of README.md's "Try it".
+
+1. **A set's name with a space in it adds a tile to the set before.** With the two lines
+   `terrain: grass dirt` and `cave walls: wall door`, `cave` becomes tile 3, of `terrain`. An
+   editor's `row 3 4`, meant as `wall door`, is built as `cave wall`. That follows README.md's
+   grammar, but it's an easy slip. Should a set's name have to start its line?
+2. **Only the last `--replacements` is read.** Let a.txt have `replace ramp_down with ramp_up:h`,
+   and b.txt have `replace ramp_up with slope` and `replace ramp_down with .`. A sync of hill.lvl to
+   current.txt with `--replacements a.txt --replacements b.txt` empties the `ramp_down` cell. The
+   same lines in one file are refused. The first file needn't even exist. A repeated `-o` also
+   goes by the last. Should a repeated option be refused?
+3. **Two gaps that README.md names give no warning when they happen.** Are its words enough?
+   - `row 3 4` builds as `ramp_up ramp_down`. After the demo's rebase, building that text with what
+     `sets` prints gives `sand ramp_up`, and can replace the level that was rebased correctly.
+   - Add a new `ramp_down` to current.txt, and `sync` refuses the line that replaces the old one.
+     Delete that line, as the message invites, and hill.lvl's old cell shows the new tile. The
+     message doesn't say to give the new tile another name.
+4. **An overwrite drops FOLDER's access list, which can let others in.** `game` had an ACL that let
+   one named user read it, and gave its group nothing. Afterward it was a plain 750, so that user is
+   locked out and the group may read it. Its default ACL, other attributes, and setgid or sticky bit
+   go too. This widens the first review's gap 4. Should such a folder be refused?
+5. **`--overwrite` deletes a level that's write-protected.** `build` refuses to replace a level of
+   mode 444, but `--overwrite` deletes it with exit 0. A private level (600) comes back as 644. The
+   ticket allows both. A write-protected FOLDER is refused, unless it's empty. Should README.md
+   say so?
+6. **`build` can replace a text file that's saved to `--out` while it runs,** as README.md says. It
+   did so, with exit 0, when the flush was slowed to 1 s. NOTES.md's rule 8 has no such exception.
+7. **Small things, which lose nothing.**
+   - README.md says that any line break but LF or CR LF is refused. A lone CR or a form feed is
+     accepted at the start or end of a line, where it changes no word.
+   - A level with a tab in its file name is refused in words that don't name it, and that speak of
+     "the TreeOptions' allow_control_chars".
+   - If an old level can't be deleted, an overwrite exits with 0 and leaves it in
+     `.partial-tree-of-game`, with no message.
