@@ -144,6 +144,48 @@ test "a `#` is harmless in a comment, but refused in a word of a change" with sc
   })
 }
 
+fn misplaced_set(place: Str, word: Str) -> CommandResult {
+  stopped(
+    1,
+    "{place}: `{word}` isn't first on its line: a set's name is one word that starts a line",
+  )
+}
+
+// Runs a test's commands on a machine that has a cave whose cells were written as numbers.
+fn with_numbered_cave(scene: fn()) {
+  sources: [(Str, [u8])] = [
+    ("sets.txt", "terrain: grass  # to do: sand\ndirt\n  cave_walls: wall\n  door\n"),
+    ("cave.txt", "size 2 1\nlayer ground\nrow 3 4\n"),
+    ("current.txt", "terrain: grass dirt\ncave_walls: wall\n"),
+    ("a.txt", "replace door with wall:h\n"),
+    ("b.txt", "replace door with .\n"),
+    ("changes.txt", "add sand after grass\n"),
+  ]
+
+  scenarios.run(main, autostart: false, files: sources, () => {
+    expect run_command("build sets.txt cave.txt -o cave.lvl")
+      == CommandResult { stdout: "cave.lvl: layer ground is dense, 8 bytes\nunresolved cells: 0\n" }
+    scene()
+  })
+}
+
+test "build and sync refuse a set's name that isn't first on its line" with scenarios {
+  with_numbered_cave(() => {
+    write_file("spaced.txt", "terrain: grass dirt\ncave walls: wall door\n")
+    expect run_command("build spaced.txt cave.txt -o cave.lvl")
+      == misplaced_set("spaced.txt:2", "walls:")
+    expect run_command("show cave.lvl").stdout.ends_with("row wall door\n")
+
+    write_file(
+      "joined.txt",
+      "# Both sets on one line.\n\nterrain: grass dirt cave_walls: wall door\n",
+    )
+    expect run_command("sync joined.txt cave.lvl -o new")
+      == misplaced_set("joined.txt:3", "cave_walls:")
+    expect not io.exists("new")
+  })
+}
+
 test "build won't overwrite a source" with scenarios {
   with_cave(() => {
     out = each("./cave.txt", "sets.txt")
