@@ -13,6 +13,55 @@ test "each tile goes in the set that was started last" {
     == ["v(a)", "w()", "x(b c)", "y(d)", "z(e f)"]
 }
 
+// A line is an optional set's name, some tiles, and then perhaps a slip: a second word with a
+// colon.
+data LinePlan {
+  is_indented: Bool,
+  starts_set: Bool,
+  tiles: TileCount,
+  slip: Slip?,
+  has_comment: Bool,
+}
+
+type TileCount = Int where 0 <= it <= 3
+type Slip = last_word | before_tile | bare_colon
+
+test "a set has the tiles that were listed under it, or the first slip is refused" (
+  plans: List<LinePlan>,
+) {
+  var text = "first:\n", listed: List<(Text, List<Text>)> = [("first", [])], slip_line: Int? = none
+  for index, plan in plans {
+    var words = List<Text>()
+    if plan.starts_set {
+      words.push("set{index}:")
+      listed.push(("set{index}", []))
+    }
+
+    tiles = List.filled_by(plan.tiles, at => "tile{index}_{at}")
+    words.extend(tiles)
+    listed[listed.size - 1].1.extend(tiles)
+    if plan.slip is some(slip) and not words.is_empty() {
+      words.push(match slip {
+        :last_word => "slip{index}:"
+        :before_tile => "slip{index}: stray{index}"
+        :bare_colon => ":"
+      })
+
+      if slip_line is none { slip_line = index + 2 }
+    }
+
+    if plan.has_comment { words.push("# to do: more:") }
+    text.add("{if plan.is_indented { " \t" } else { "" }}{words.join(" ")}\n")
+  }
+
+  if slip_line is some(line) {
+    expect parse(text) fails Mistake { line: (line), .. }
+  } else {
+    expect parse(text).sets.map(set => (Text(set.name), set.tiles.map(tile => Text(tile))))
+      == listed
+  }
+}
+
 test "the sets are printed with their numbers, and read back" {
   catalog = parse("letters: a b c d e f g h i spare: props: torch chest")
   text = format(catalog)
