@@ -1,7 +1,7 @@
 import ./orientation { Turn }
 import ./sets_text
 
-fn outcome_of(changes: Str) -> Outcome { apply(changes, sets_text.parse("x: a b c y: d z: e f")) }
+fn outcome_of(changes: Str) -> Outcome { apply(changes, sets_text.parse("x: a b c\ny: d\nz: e f")) }
 
 // Returns the sets on one line, or else "LINE: MESSAGE".
 fn result_of(changes: Str) -> Text {

@@ -1,7 +1,7 @@
 import ./level { gather }
 import ./sets_text
 
-fn sample_catalog() -> Catalog { sets_text.parse("terrain: grass ramp props: torch row") }
+fn sample_catalog() -> Catalog { sets_text.parse("terrain: grass ramp\nprops: torch row") }
 
 fn cells_of(text: Str) -> List<Cell> {
   level = parse(text, sample_catalog())

@@ -297,15 +297,15 @@ test "a tile is unused only if none of the levels has it" with scenarios {
 
 // Each of these differs from the cave's sets in just one way.
 const other_sets: List<Text> = [
-  "terrain: grass ramp_up ramp_down lava props: chest torch",       // The order of the tiles.
-  "terrain: grass ramp_up ramp_down magma props: torch chest",      // A tile's name.
-  "terrain: grass ramp_up ramp_down lava props: torch chest sign",  // One more tile.
-  "ground: grass ramp_up ramp_down lava props: torch chest",        // A set's name.
-  "props: grass ramp_up ramp_down lava terrain: torch chest",       // Which set has which name.
-  "terrain: grass ramp_up ramp_down props: lava torch chest",       // Where a set ends.
-  "terrain: grass ramp_up ramp_down lava torch chest",              // Two sets are one.
+  "terrain: grass ramp_up ramp_down lava\nprops: chest torch",       // The order of the tiles.
+  "terrain: grass ramp_up ramp_down magma\nprops: torch chest",      // A tile's name.
+  "terrain: grass ramp_up ramp_down lava\nprops: torch chest sign",  // One more tile.
+  "ground: grass ramp_up ramp_down lava\nprops: torch chest",        // A set's name.
+  "props: grass ramp_up ramp_down lava\nterrain: torch chest",       // Which set has which name.
+  "terrain: grass ramp_up ramp_down\nprops: lava torch chest",       // Where a set ends.
+  "terrain: grass ramp_up ramp_down lava torch chest",               // Two sets are one.
   // One more set, with no tiles.
-  "terrain: grass ramp_up ramp_down lava props: torch chest spare:",
+  "terrain: grass ramp_up ramp_down lava\nprops: torch chest\nspare:",
 ]
 
 fn sets_differ(name: Str, first: Str) -> CommandResult {
@@ -758,7 +758,7 @@ test "whatever fails, sync writes all of the levels or none" with scenarios {
 test "a sync and another command don't mix their levels in one folder" with scenarios {
   with_old_levels(() => {
     write_file("sets.txt", roomy_sets)
-    write_file("others.txt", "first: moss {roomy_sets}")
+    write_file("others.txt", "first: moss\n{roomy_sets}")
     write_file("changes.txt", "add moss before grass")
     other = each("sync others.txt cave.lvl hill.lvl -o new", "rebase changes.txt cave.lvl -o new")
     check_concurrent("sync sets.txt cave.lvl hill.lvl -o new", other, busy: ["in progress"])

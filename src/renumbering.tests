@@ -4,7 +4,7 @@ import ./sets_text
 
 // Rebases one row of cells, in which a, b, c and d are 1 to 4, and returns the row.
 fn rebased(row: Str, changes: Str, notation: layers_text.Notation = :names) -> Text {
-  before = sets_text.parse("x: a b y: c d")
+  before = sets_text.parse("x: a b\ny: c d")
   outcome = changes_text.apply(changes, before) catch e { panic("{e.message}") }
   level = layers_text.parse("size {row.words().count()} 1\nlayer l\nrow {row}", before)
   new_level = Renumbering(before, outcome.catalog, outcome.removals).rewrite_level(level)

@@ -3,7 +3,7 @@ import ./model { Model, Tile }
 import ./sets_text
 
 fn parsed(text: Str) -> Replacements {
-  Replacements(sets_text.parse("x: a y: b"), changes_text.parse_rules(text))
+  Replacements(sets_text.parse("x: a\ny: b"), changes_text.parse_rules(text))
 }
 
 // Returns where the chains from p, q and r end, or else "LINE: MESSAGE".

@@ -2,7 +2,7 @@ import ./layers_text
 import ./sets_text
 
 // Its tiles have the numbers 1 to 3.
-fn sample_catalog() -> Catalog { sets_text.parse("terrain: grass dirt spare: props: torch") }
+fn sample_catalog() -> Catalog { sets_text.parse("terrain: grass dirt\nspare:\nprops: torch") }
 
 fn level_named(name: Str, text: Str) -> NamedLevel {
   NamedLevel { name, level: layers_text.parse(text, sample_catalog()) }

@@ -16,8 +16,14 @@ pub fn parse(text: Str) -> Catalog {
   var set_lines = Map<Text, Int>(), tile_lines = Map<Text, Int>(), last_line = 1
   each_line(text, line => {
     last_line = line.number
-    for word in line.words {
+    for index, word in line.words {
       if word.strip_suffix(":") is some(name) {
+        if index > 0 {
+          fail line.mistake(
+            "`{word}` isn't first on its line: a set's name is one word that starts a line"
+          )
+        }
+
         sets.push(TileSet { name: line.name(name), tiles: [] })
         set_lines[name] = line.number
       } else {

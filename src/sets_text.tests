@@ -9,7 +9,8 @@ test "tiles are numbered from 1, straight through the sets" {
 }
 
 test "each tile goes in the set that was started last" {
-  expect parse("v: a w: x: b\nc y: d z:\ne f").sets.map(set => "{set.name}({set.tiles.join(" ")})")
+  expect parse("v: a\nw:\nx: b\nc\ny: d\nz:\ne f").sets
+      .map(set => "{set.name}({set.tiles.join(" ")})")
     == ["v(a)", "w()", "x(b c)", "y(d)", "z(e f)"]
 }
 
@@ -63,7 +64,7 @@ test "a set has the tiles that were listed under it, or the first slip is refuse
 }
 
 test "the sets are printed with their numbers, and read back" {
-  catalog = parse("letters: a b c d e f g h i spare: props: torch chest")
+  catalog = parse("letters: a b c d e f g h i\nspare:\nprops: torch chest")
   text = format(catalog)
   expect text == """
     letters:
