@@ -186,6 +186,38 @@ test "build and sync refuse a set's name that isn't first on its line" with scen
   })
 }
 
+test "an option with a value can't be given twice, in any spelling" with scenarios {
+  with_numbered_cave(() => {
+    before = io.list_names(".")
+    sync = "sync current.txt cave.lvl --replacements a.txt"
+    for again in ["--replacements b.txt", "--replacements=a.txt"] {
+      expect run_command("{sync} -o new {again}")
+        == stopped(2, "rebaser: --replacements was given twice (see --help)")
+    }
+
+    command = each("build sets.txt cave.txt", "rebase changes.txt cave.lvl", sync)
+    first = each("-o new", "--out=new")
+    for (again, name) in [
+      ("-o two", "-o"),
+      ("-onew", "-o"),
+      ("--out new", "--out"),
+      ("--out=two", "--out"),
+    ] {
+      expect run_command("{command} {first} {again}")
+        == stopped(2, "rebaser: {name} was given twice (see --help)")
+    }
+
+    expect io.list_names(".") == before
+  })
+}
+
+test "an option with no value may be repeated" with scenarios {
+  with_numbered_cave(() => {
+    expect run_command("show --numbers cave.lvl --numbers").stdout.ends_with("row 3 4\n")
+    expect run_command("rebase changes.txt cave.lvl -o new --overwrite --overwrite").exit_code == 0
+  })
+}
+
 test "build won't overwrite a source" with scenarios {
   with_cave(() => {
     out = each("./cave.txt", "sets.txt")
