@@ -289,7 +289,7 @@ fn run(command: Command) {
 }
 
 fn main() -> u8 {
-  command = cli.read<Command>("rebaser") catch e { return cli.report(e) }
+  command = cli.read<Command>("rebaser", reject_repeats: true) catch e { return cli.report(e) }
   run(command) catch failure {
     io.print_error(failure.message)
     return failure.reason.exit_code

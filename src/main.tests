@@ -197,14 +197,9 @@ test "an option with a value can't be given twice, in any spelling" with scenari
 
     command = each("build sets.txt cave.txt", "rebase changes.txt cave.lvl", sync)
     first = each("-o new", "--out=new")
-    for (again, name) in [
-      ("-o two", "-o"),
-      ("-onew", "-o"),
-      ("--out new", "--out"),
-      ("--out=two", "--out"),
-    ] {
+    for again in ["-o two", "-onew", "--out new", "--out=two"] {
       expect run_command("{command} {first} {again}")
-        == stopped(2, "rebaser: {name} was given twice (see --help)")
+        == stopped(2, "rebaser: --out was given twice (see --help)")
     }
 
     expect io.list_names(".") == before
