@@ -910,6 +910,36 @@ test "--overwrite keeps a folder with a file that isn't a level, hidden or not" 
   })
 }
 
+test "--overwrite deletes an empty file only if its name ends in .lvl" with scenarios {
+  with_numbered_cave(() => {
+    name = each("report.txt", ".gitkeep", "lvl", "old.lvl.bak", "old.LVL")
+    for path in ["game/{name}", "game/old.lvl", "stubs/old.lvl"] { write_file(path, "") }
+    refusal = kept("game/{name} isn't a version 1 level file")
+    expect_refusal("rebase changes.txt cave.lvl -o game --overwrite", refusal)
+
+    // That comes before the refusal of an input.
+    expect_refusal("rebase game/{name} cave.lvl -o game --overwrite", refusal)
+
+    expect run_command("sync current.txt cave.lvl -o stubs --overwrite --replacements a.txt")
+      == CommandResult {
+        stdout: """
+          stubs/cave.lvl: 0 renumbered, 1 replaced
+          stubs/cave.lvl: layer ground is dense, 8 bytes
+          unused tiles: 2
+            terrain: grass dirt
+          unresolved cells: 0
+
+          """,
+      }
+
+    expect io.list_names("stubs") == ["cave.lvl"]
+    expect run_command("show stubs/cave.lvl")
+      == CommandResult { stdout: "size 2 1\n\nlayer ground  # dense, 8 bytes\nrow wall wall:h\n" }
+
+    expect run_command("build sets.txt cave.txt -o game/{name}").exit_code == 0
+  })
+}
+
 test "--overwrite keeps a folder with anything but regular files" with scenarios {
   with_game(() => {
     match each(0..5) {

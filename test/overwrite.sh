@@ -33,7 +33,11 @@ refused 3 'already exists' demo/changes.txt cave.lvl -o link/
 # An input in the folder is kept, however it's reached, and so is the report.
 refused 2 'one of the inputs' /dev/null link/cave.lvl -o game
 refused 2 'one of the inputs' /dev/null /dev/stdin -o game < game/cave.lvl
-refused 2 'the report' demo/changes.txt cave.lvl -o game > game/report.txt
+refused 2 'the report' demo/changes.txt cave.lvl -o game > game/report.lvl
+rm game/report.lvl
+refused 3 game/report.txt demo/changes.txt cave.lvl -o game > game/report.txt
+"$PROGRAM" rebase demo/changes.txt cave.lvl -o game --overwrite 2> message | sort > game/report.txt
+grep -qF game/report.txt message
 rm game/report.txt
 diff -r original game
 
