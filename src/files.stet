@@ -330,19 +330,19 @@ spec fn holds_at_most_a_level(path: Path) -> Bool {
 // Whether each name in the folder's latest listing has been found to be safe to delete.
 spec fn holds_only_levels(folder: cli.File) -> Bool {
   last io.list_names(folder.path()) returned names
-    and every name in names { is_at_most_a_level(path_in(folder, name)) }
+    and every name in names { is_at_most_a_level(path_in(folder, name), name) }
 }
 
 // Whether the system has said that nothing is there, or else that it's a regular file, and what's
-// been read of it shows that it's empty or begins as a level does.
-spec fn is_at_most_a_level(path: Path) -> Bool {
+// been read of it shows that it's an empty .lvl file or begins as a level does.
+spec fn is_at_most_a_level(path: Path, name: Str) -> Bool {
   io.stat_no_follow(path) returned none
     or (any io.stat_no_follow(at) failed e { at == path and e.reason is :missing })
     or (any is_empty_or_level(at) failed e { at == path and e.reason is :missing })
     or (any io.stat_no_follow(at) returned some(stat) { at == path and stat.kind is :file })
       and every contents: List<u8> {
         if io.holds(path.display(), contents) {
-          contents.is_empty() or contents.starts_with("TLVL\u{1}")
+          (contents.is_empty() and name.ends_with(".lvl")) or contents.starts_with("TLVL\u{1}")
         }
       }
 }

@@ -1015,7 +1015,8 @@ test "--overwrite gives what a new folder would get, or keeps every file" (old_f
     var others = List<Text>()
     for name, contents in old_contents {
       write_file("new/{name}", contents)
-      if not (contents.is_empty() or contents.starts_with("TLVL\u{1}")) { others.push(name) }
+      is_stub = contents.is_empty() and name != ".hidden"
+      if not (is_stub or contents.starts_with("TLVL\u{1}")) { others.push(name) }
     }
 
     outcome = run_command("{command} --overwrite")
