@@ -22,7 +22,7 @@
 12. What an updated level holds never depends on which other levels were given.
 13. After a run with `--overwrite` succeeds, FOLDER holds exactly the files that the same run would
     have written to a new folder.
-14. `--overwrite` never deletes or changes a file that holds anything other than a level.
+14. `--overwrite` never deletes or changes anything but a level or an empty `.lvl` file.
 
 ## Other rules
 - An unresolved cell is one whose number is past the last tile of the last set. It's reported, and
@@ -62,6 +62,7 @@
   (2). An input may have a hard link in FOLDER, since it doesn't lose anything by that.
 - `--overwrite` won't replace another user's folder, or one whose group has rights of its own and
   isn't the group that a new folder would get. It says that access is denied (exit 3).
+- Only a lowercase `.lvl` lets `--overwrite` delete an empty file.
 - The refusal of an `--out` that's a file or a link doesn't suggest `--overwrite`.
 - A level that's named twice in a `report` has its unresolved cells listed and counted twice.
 - `build` refuses a mistake in a source first (exit 1), then an `--out` that's one of its sources or

@@ -129,7 +129,7 @@ fn require_replaceable(out: cli.File) {
   stat = io.stat(out.path()) else return
   if stat.kind is not :file { return }
 
-  is_level = is_empty_or_level(out.path()) catch e {
+  is_level = passes_as_level(out.path(), may_be_empty: true) catch e {
     fail not_replaced(out, "it can't be read: {e.reason}")
   }
 
@@ -137,10 +137,10 @@ fn require_replaceable(out: cli.File) {
 }
 
 // Judges a regular file by its first bytes.
-fn is_empty_or_level(path: Path) -> Bool {
+fn passes_as_level(path: Path, may_be_empty: Bool) -> Bool {
   var start = List.filled(level_file.signature.size, u8(0))
   size = io.open(path).read_at(0, edit start)
-  size == 0 or start[..size] == level_file.signature
+  (size == 0 and may_be_empty) or start[..size] == level_file.signature
 }
 
 fn not_replaced(out: cli.File, why: Str) -> Failure {
@@ -227,7 +227,7 @@ fn require_only_levels(folder: cli.File) {
   claim if succeeds { holds_only_levels(folder) }
 
   for name in io.list_names(folder.path()) {
-    if why_kept(path_in(folder, name)) is some(why) {
+    if why_kept(folder, name) is some(why) {
       fail not_replaced(folder, "{name_in(folder, name)} {why}")
     }
   }
@@ -235,11 +235,14 @@ fn require_only_levels(folder: cli.File) {
 
 // Says why a folder's entry may not be deleted. Returns none if it may be, or if it has just gone,
 // as when another run overwrites the folder.
-fn why_kept(path: Path) -> Text? {
+fn why_kept(folder: cli.File, name: Str) -> Text? {
+  path = path_in(folder, name)
   {
     stat = try io.stat_no_follow(path)
     if stat.kind is not :file { return "isn't a regular file" }
-    if not is_empty_or_level(path) { return "isn't a version 1 level file" }
+    if not passes_as_level(path, may_be_empty: name.ends_with(".lvl")) {
+      return "isn't a version 1 level file"
+    }
   } catch e {
     if e.reason is not :missing { return "can't be read: {e.reason}" }
   }
@@ -247,7 +250,7 @@ fn why_kept(path: Path) -> Text? {
   none
 }
 
-// Replacing the folder mustn't delete an input, or the empty file that a shell made for the report.
+// Replacing the folder mustn't delete an input, or an empty .lvl that a shell made for the report.
 fn require_outside(inputs: [cli.File], folder: cli.File) {
   claim if succeeds { are_outside(inputs, folder) }
 
@@ -338,7 +341,7 @@ spec fn holds_only_levels(folder: cli.File) -> Bool {
 spec fn is_at_most_a_level(path: Path, name: Str) -> Bool {
   io.stat_no_follow(path) returned none
     or (any io.stat_no_follow(at) failed e { at == path and e.reason is :missing })
-    or (any is_empty_or_level(at) failed e { at == path and e.reason is :missing })
+    or (any passes_as_level(at, _) failed e { at == path and e.reason is :missing })
     or (any io.stat_no_follow(at) returned some(stat) { at == path and stat.kind is :file })
       and every contents: List<u8> {
         if io.holds(path.display(), contents) {
