@@ -1151,6 +1151,40 @@ test "a file that's put in FOLDER before the last level is written is kept" with
   })
 }
 
+const overwrite_game = "rebase changes.txt hill.lvl cave.lvl -o game --overwrite"
+
+// Overwrites `game`, and calls `interfere` just before that file operation. Its result is none if
+// the run didn't have so many.
+fn overwrite_pausing<T: Owned>(
+  operation: Int,
+  interfere: concurrent fn(Int) -> T,
+) -> (CommandResult, T?) {
+  sim.pause_at_file_operation(
+    operation,
+    1m,
+    () => run_command(overwrite_game),
+    process => interfere(process),
+  )
+}
+
+fn reset_game(contents: [(Text, List<u8>?)]) {
+  io.remove_tree("game")
+  io.make_folders("game")
+  for (name, bytes) in contents { write_file("game/{name}", bytes else panic("it's a file")) }
+}
+
+test "a file that's saved in FOLDER at any moment of an overwrite is still there" with scenarios {
+  with_game(() => {
+    before = contents_of("game")
+    var operation = 1
+    while overwrite_pausing(operation, _ => write_file("game/notes.txt", "notes")).1 is not none {
+      expect read_file("game/notes.txt") == "notes"
+      reset_game(before)
+      operation += 1
+    }
+  })
+}
+
 type LevelPlans = List<LevelPlan> where 1 <= it.size <= 3
 
 // Builds some levels and rebases them, and expects every byte that's written to be the model's.
