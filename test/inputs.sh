@@ -55,3 +55,7 @@ refused_and_kept sync game/current.txt game/cave.lvl -o new --replacements "$lef
 # A copy may, and so may a pipe, which has no place on the disk.
 cp "$left/cave.lvl" rescued.lvl
 cat game/changes.txt | "$PROGRAM" rebase /dev/stdin rescued.lvl -o new > /dev/null
+
+# That run cleared the hidden folder away, and deleted nothing of it but the level.
+[ ! -e .partial-tree-of-new ] && [ ! -e new/cave.lvl ] || exit 1
+diff -r -x '*.lvl' original new

@@ -54,5 +54,33 @@ mv game overwritten
 "$PROGRAM" rebase demo/changes.txt cave.lvl -o game | diff - printed
 diff -r game overwritten
 
+# FOLDER may have a name of any length, though that of its hidden folder can't then include it.
+for size in 238 239 255; do
+  long=$(printf "%0${size}d" 0)
+  for _ in new old; do
+    "$PROGRAM" rebase demo/changes.txt cave.lvl -o "$long" --overwrite > /dev/null
+  done
+  diff -r game "$long"
+done
+
+# Another program saves a file at a different moment in each run, by its path or from inside FOLDER.
+mkdir many
+for n in $(seq 120); do cp cave.lvl many/$n.lvl; done
+"$PROGRAM" rebase demo/changes.txt many/* -o updated > /dev/null
+for delay in $(seq 0 39); do
+  rm -r game
+  cp -R many game
+  notes=$([ $((delay % 2)) = 0 ] && echo "$PWD/game/notes.txt" || echo notes.txt)
+  (cd game && sleep "$(printf 0.%03d $((delay * 2)))" && echo notes > "$notes") 2> /dev/null &
+  code=0
+  "$PROGRAM" rebase demo/changes.txt many/* -o game --overwrite > /dev/null 2>&1 || code=$?
+  if wait $!; then [ "$(cat game/notes.txt)" = notes ]; fi
+  case $code in
+    0) diff -r -x notes.txt updated game ;;
+    3) diff -r -x notes.txt many game && [ -f game/notes.txt ] ;;
+    *) exit 1 ;;
+  esac || exit 1
+done
+
 # No run left its hidden folder behind.
-[ -z "$(ls -A | grep '^\.partial' || true)" ]
+[ -z "$(ls -A | grep '^\.' || true)" ]
