@@ -6,6 +6,7 @@ import file_details
 import file_trees
 import io
 import system
+import ./deleting
 import ./game { Game }
 import ./level { Level }
 import ./level_file
@@ -129,18 +130,11 @@ fn require_replaceable(out: cli.File) {
   stat = io.stat(out.path()) else return
   if stat.kind is not :file { return }
 
-  is_level = passes_as_level(out.path(), may_be_empty: true) catch e {
+  is_level = deleting.passes_as_level(io.open(out.path()), may_be_empty: true) catch e {
     fail not_replaced(out, "it can't be read: {e.reason}")
   }
 
   if not is_level { fail not_replaced(out, "it isn't a version 1 level file") }
-}
-
-// Judges a regular file by its first bytes.
-fn passes_as_level(path: Path, may_be_empty: Bool) -> Bool {
-  var start = List.filled(level_file.signature.size, u8(0))
-  size = io.open(path).read_at(0, edit start)
-  (size == 0 and may_be_empty) or start[..size] == level_file.signature
 }
 
 fn not_replaced(out: cli.File, why: Str) -> Failure {
@@ -162,7 +156,12 @@ pub fn save_levels(levels: [NamedLevel], folder: cli.File, overwrite: Bool, inpu
 
   // A folder is replaced only once its entries and the inputs have been checked.
   claim before file_trees.save_tree_with(_, options, _) {
-    if options.replace_target { holds_only_levels(folder) }
+    if options.replace_target {
+      any io.Folder.open_to_read(path) returned target {
+        path == folder.path()
+          and any deleting.require_only_levels(checked) returned _ { checked.name == target.name }
+      }
+    }
   }
 
   claim before file_trees.save_tree_with(_, options, _) {
@@ -183,14 +182,18 @@ pub fn save_levels(levels: [NamedLevel], folder: cli.File, overwrite: Bool, inpu
         fail not_saved(folder, "{why_not_saved(e)}: use --overwrite to replace the levels in it")
       }
 
-      require_only_levels(folder)
+      deleting.require_only_levels(io.Folder.open_to_read(folder.path()))
       require_outside(inputs, folder)
       save_tree(levels, folder, replace: true)
     }
   } catch e {
     fail match e {
       Failure(failure) => failure
+      deleting.Kept(kept) => not_replaced(folder, "{name_in(folder, kept.name)} {kept.why}")
       error.Error(cause) => not_saved(folder, why_not_saved(cause))
+
+      // Another run has swapped the folder that was being checked, and removed it.
+      io.Error { reason: :missing, .. } => not_saved(folder, "it's busy")
       io.Error(cause) => not_saved(folder, "{cause.reason}")
     }
   }
@@ -210,7 +213,9 @@ fn save_tree(levels: [NamedLevel], folder: cli.File, replace: Bool) {
     }
 
     // Writing the levels takes time, in which something else may have been put in the old folder.
-    if replace { require_only_levels(folder) }
+    if replace {
+      deleting.require_only_levels(io.Folder.open_to_read(folder.path()))
+    }
   })
 }
 
@@ -221,33 +226,6 @@ fn is_folder(folder: cli.File) -> Bool {
   }
 
   true
-}
-
-fn require_only_levels(folder: cli.File) {
-  claim if succeeds { holds_only_levels(folder) }
-
-  for name in io.list_names(folder.path()) {
-    if why_kept(folder, name) is some(why) {
-      fail not_replaced(folder, "{name_in(folder, name)} {why}")
-    }
-  }
-}
-
-// Says why a folder's entry may not be deleted. Returns none if it may be, or if it has just gone,
-// as when another run overwrites the folder.
-fn why_kept(folder: cli.File, name: Str) -> Text? {
-  path = path_in(folder, name)
-  {
-    stat = try io.stat_no_follow(path)
-    if stat.kind is not :file { return "isn't a regular file" }
-    if not passes_as_level(path, may_be_empty: name.ends_with(".lvl")) {
-      return "isn't a version 1 level file"
-    }
-  } catch e {
-    if e.reason is not :missing { return "can't be read: {e.reason}" }
-  }
-
-  none
 }
 
 // Replacing the folder mustn't delete an input, or an empty .lvl that a shell made for the report.
@@ -328,26 +306,6 @@ spec fn holds_at_most_a_level(path: Path) -> Bool {
         }
       }
     }
-}
-
-// Whether each name in the folder's latest listing has been found to be safe to delete.
-spec fn holds_only_levels(folder: cli.File) -> Bool {
-  last io.list_names(folder.path()) returned names
-    and every name in names { is_at_most_a_level(path_in(folder, name), name) }
-}
-
-// Whether the system has said that nothing is there, or else that it's a regular file, and what's
-// been read of it shows that it's an empty .lvl file or begins as a level does.
-spec fn is_at_most_a_level(path: Path, name: Str) -> Bool {
-  io.stat_no_follow(path) returned none
-    or (any io.stat_no_follow(at) failed e { at == path and e.reason is :missing })
-    or (any passes_as_level(at, _) failed e { at == path and e.reason is :missing })
-    or (any io.stat_no_follow(at) returned some(stat) { at == path and stat.kind is :file })
-      and every contents: List<u8> {
-        if io.holds(path.display(), contents) {
-          (contents.is_empty() and name.ends_with(".lvl")) or contents.starts_with("TLVL\u{1}")
-        }
-      }
 }
 
 spec fn are_outside(inputs: [cli.File], folder: cli.File) -> Bool {
