@@ -1,9 +1,7 @@
 # Notes
 
 ## Open questions
-- Should `--overwrite` be able to update levels in place, as in `rebase changes.txt game/hill.lvl -o
-  game --overwrite`? Its ticket lets FOLDER hold any levels, but rule 6 says that inputs are never
-  changed, and running that twice would apply the changes twice. So for now it's refused.
+None.
 
 ## Rules that must always hold
 1. After a rebase, every cell shows the same picture, the same way round, in the same place. Where I
@@ -12,17 +10,20 @@
 3. A cell that names no tile never starts to show one, and I'm told where it is.
 4. Each layer is stored in the smaller of the two forms, and reads back exactly as it was.
 5. A tile is reported as unused only if no cell of my levels shows it, and every such tile is.
-6. I get all of my updated levels or none of them, and my input files are never changed.
+6. I get all of my updated levels or none of them, even if the run is killed, and my input files are
+   never changed. So `--overwrite` doesn't update levels in place.
 7. No word of my text is ever cut short by a `#`. It's read whole, or the file is refused.
-8. `build` never changes a file that holds anything other than a level.
+8. `build` never changes a file that holds anything other than a level. It needn't notice one that's
+   saved to its own `-o` while it runs.
 9. What `sets` and `show` print for a level that I built builds the same level.
 10. After a sync, every cell shows the tile of the same name, or its replacement, the right way
     round, and no unresolved cell starts to show a tile.
 11. Syncing a synced level again, with the same files, changes no byte of it.
 12. What an updated level holds never depends on which other levels were given.
 13. After a run with `--overwrite` succeeds, FOLDER holds exactly the files that the same run would
-    have written to a new folder.
-14. `--overwrite` never deletes or changes anything but a level or an empty `.lvl` file.
+    have written to a new folder, and whatever arrived meanwhile that rule 14 keeps.
+14. `--overwrite` never deletes or changes anything but a level or an empty `.lvl` file, whenever it
+    was put in FOLDER. If a kill leaves it somewhere else, no later run deletes it.
 
 ## Other rules
 - An unresolved cell is one whose number is past the last tile of the last set. It's reported, and
@@ -70,5 +71,14 @@
 - `build` doesn't replace a level in another version of the format, or an empty file that it can't
   read.
 - A killed rebase or sync leaves a hidden folder, `.partial-tree-of-NAME`, beside `--out`. The next
-  one to that `--out` clears it away, so every command refuses an input that's inside it.
+  one to that `--out` deletes the levels in it, so every command refuses an input that's inside it.
+  For a NAME of over 238 bytes, the folder is `.NAME.HASH.saving~`, with NAME cut short.
+- Anything else in that hidden folder goes back to FOLDER before FOLDER is checked, with or without
+  `--overwrite`. If FOLDER is missing, it goes in after the levels. If it can't be moved, the run
+  says where it is and exits with 3, though the levels may have been written.
+- A late file with the name of one of the run's levels stops the run, if it arrived before the swap.
+  The new levels may then have been in FOLDER for a moment.
+- A file is judged by what it holds when it's deleted, so a `.lvl` file that another program has
+  opened, but not yet written, counts as empty.
+- An overwrite waits for a program that keeps adding files to the old folder without a pause.
 - A level file that stores a layer in its larger form is refused as damaged.

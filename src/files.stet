@@ -1,17 +1,18 @@
 // Reads and writes the user's files, and says which file a failure is about.
 
 import cli
-import error
 import file_details
 import file_trees
 import io
-import system
+import system { Fs }
+import unix { FileControl }
 import ./deleting
 import ./game { Game }
 import ./level { Level }
 import ./level_file
 import ./lines { Mistake }
 import ./report { NamedLevel }
+import ./stage { Stage }
 
 pub table Reason | exit_code: u8 {
   refused        | 1
@@ -147,85 +148,92 @@ fn not_replaced(out: cli.File, why: Str) -> Failure {
 pub fn save_levels(levels: [NamedLevel], folder: cli.File, overwrite: Bool, inputs: [cli.File]) {
   claim never uses files except [
     files.read,
-    file_trees.save_tree_with,
-    file_trees.TreeWriter.add_file,
+    Stage.open,
+    Stage.clear,
+    Stage.fill,
+    Stage.replace,
+    Stage.close,
   ]
-  claim before file_trees.save_tree_with(path, options, _) {
-    path == folder.path() and (overwrite or not options.replace_target)
-  }
+  claim before Stage.open(out) { identical(out, folder) }
+  claim before Stage.replace(_, _) { overwrite }
+
+  // Apart from the stage's own draft and lock, only a level or an empty folder is ever deleted.
+  claim never uses Fs.remove except [
+    stage.remove_if_level,
+    Stage.remove_draft,
+    Stage.unlock,
+    io.Folder.remove_folder_if_empty,
+    FileControl.remove_folder_in,
+  ]
+
+  // Nor can a rename replace anything but an empty folder.
+  claim never uses Fs.rename except [
+    Stage.rename_spare,
+    FileControl.swap_in,
+    FileControl.rename_new_in,
+    io.Folder.rename_new,
+  ]
 
   // A folder is replaced only once its entries and the inputs have been checked.
-  claim before file_trees.save_tree_with(_, options, _) {
-    if options.replace_target {
-      any io.Folder.open_to_read(path) returned target {
-        path == folder.path()
-          and any deleting.require_only_levels(checked) returned _ { checked.name == target.name }
-      }
+  claim before Stage.replace(_, _) {
+    any io.Folder.open_to_read(path) returned target {
+      path == folder.path()
+        and any deleting.require_only_levels(checked) returned _ { checked.name == target.name }
     }
   }
 
-  claim before file_trees.save_tree_with(_, options, _) {
-    if options.replace_target { are_outside(inputs, folder) }
-  }
+  claim before Stage.replace(_, _) { are_outside(inputs, folder) }
 
-  // A save is only followed by another if it failed.
-  claim before file_trees.save_tree_with(_, _, _) { file_trees.save_tree_with never returned _ }
-  claim file_trees.save_tree_with.calls.size <= if overwrite { 2 } else { 1 }
-  claim if succeeds { file_trees.save_tree_with returned _ }
+  // A save is only followed by another if it saved nothing.
+  claim before Stage.replace(_, _) { last Stage.fill returned false }
+  claim Stage.fill.calls.size <= 1 and Stage.replace.calls.size <= 1
+  claim if succeeds { Stage.fill returned true or Stage.replace returned _ }
 
+  // Whatever happens, what has arrived in the old folder is given back.
+  claim after Stage.open(_) returned _ { Stage.close called }
+  claim if succeeds { Stage.close returned _ }
+
+  entries = levels.map(named => stage.Entry { name: file_name(named.name), level: named.level })
   {
-    // This comes first either way, so that `overwrite` makes no difference to a new or empty
-    // folder. It refuses any other before it writes anything.
-    save_tree(levels, folder, replace: false) catch error.Error(e) {
-      if e.code != "exists" or not is_folder(folder) { fail e }
-      if not overwrite {
-        fail not_saved(folder, "{why_not_saved(e)}: use --overwrite to replace the levels in it")
-      }
-
-      deleting.require_only_levels(io.Folder.open_to_read(folder.path()))
-      require_outside(inputs, folder)
-      save_tree(levels, folder, replace: true)
+    staged = Stage.open(folder)
+    put_in_place(staged, entries, folder, overwrite, inputs) catch e {
+      staged.close()
+      fail e
     }
+
+    staged.close()
   } catch e {
     fail match e {
       Failure(failure) => failure
       deleting.Kept(kept) => not_replaced(folder, "{name_in(folder, kept.name)} {kept.why}")
-      error.Error(cause) => not_saved(folder, why_not_saved(cause))
-
-      // Another run has swapped the folder that was being checked, and removed it.
-      io.Error { reason: :missing, .. } => not_saved(folder, "it's busy")
+      stage.Refusal(refused) => not_saved(folder, refused.why)
+      io.Error { reason: :exists, .. } => not_saved(folder, already_exists)
       io.Error(cause) => not_saved(folder, "{cause.reason}")
     }
   }
 }
 
-fn save_tree(levels: [NamedLevel], folder: cli.File, replace: Bool) {
-  options = system.TreeOptions {
-    max_total_bytes: Size.largest(),
-    mode: 0o666,
-    allow_empty_target: true,
-    replace_target: replace,
+const already_exists = "it already exists, and --out needs a new or empty folder"
+
+fn put_in_place(
+  staged: Stage,
+  entries: [stage.Entry],
+  folder: cli.File,
+  overwrite: Bool,
+  inputs: [cli.File],
+) {
+  // What a killed run left comes back first, and is then judged with the rest of the folder.
+  staged.clear()
+
+  // This comes first either way, so that `overwrite` makes no difference to a new or empty folder.
+  if staged.fill(entries) { return }
+  if not overwrite {
+    fail not_saved(folder, "{already_exists}: use --overwrite to replace the levels in it")
   }
 
-  file_trees.save_tree_with(folder.path(), options, (edit tree) => {
-    for named in levels {
-      tree.add_file(file_name(named.name), fill: add => add(level_file.encode(named.level)))
-    }
-
-    // Writing the levels takes time, in which something else may have been put in the old folder.
-    if replace {
-      deleting.require_only_levels(io.Folder.open_to_read(folder.path()))
-    }
-  })
-}
-
-// A stat won't do here, since it follows a link that's named with a slash at its end.
-fn is_folder(folder: cli.File) -> Bool {
-  file_trees.walk(folder.path(), _ => :stop) catch e {
-    return e.reason is not :missing | :not_folder
-  }
-
-  true
+  deleting.require_only_levels(io.Folder.open_to_read(folder.path()))
+  require_outside(inputs, folder)
+  staged.replace(entries)
 }
 
 // Replacing the folder mustn't delete an input, or an empty .lvl that a shell made for the report.
@@ -261,14 +269,6 @@ fn path_in(folder: cli.File, name: Str) -> Path { "{folder.path()}/{name}" }
 
 fn not_saved(folder: cli.File, why: Str) -> Failure {
   Failure { reason: :write_failed, message: "{folder.text()}: {why}" }
-}
-
-fn why_not_saved(e: error.Error) -> Text {
-  if e.code == "exists" {
-    "it already exists, and --out needs a new or empty folder"
-  } else {
-    "{e}"
-  }
 }
 
 // Returns the path that a level will have in the folder that `save_levels` makes.
