@@ -1367,6 +1367,19 @@ test "a late file outlasts FOLDER's removal, and a newer file of its name" with 
   })
 }
 
+test "FOLDER keeps its mode and its group" with scenarios {
+  with_game(() => {
+    io.make_folders("empty")
+    (out, mode, group) = each(("game --overwrite", 0o2775, 0), ("empty", 0o750, 60))
+    folder = out.cut(' ').0
+    file_details.chown("./{folder}", none, group)
+    file_details.chmod("./{folder}", mode)
+    expect run_command("{each(updates)} -o {out}").exit_code == 0
+    details = file_details.metadata("./{folder}", follow: false) else panic("it's there")
+    expect (details.mode, details.group) == (mode, group)
+  })
+}
+
 type LevelPlans = List<LevelPlan> where 1 <= it.size <= 3
 
 // Builds some levels and rebases them, and expects every byte that's written to be the model's.
