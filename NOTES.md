@@ -24,6 +24,7 @@ None.
     have written to a new folder, and whatever arrived meanwhile that rule 14 keeps.
 14. `--overwrite` never deletes or changes anything but a level or an empty `.lvl` file, whenever it
     was put in FOLDER. If a kill leaves it somewhere else, no later run deletes it.
+15. No run changes who may read or write FOLDER.
 
 ## Other rules
 - An unresolved cell is one whose number is past the last tile of the last set. It's reported, and
@@ -61,8 +62,10 @@ None.
 - `--overwrite` refuses a mistake in an input first (exit 1), then an entry of FOLDER that it may
   not delete (3), and then a FOLDER that holds an input or the file that the report is printed to
   (2). An input may have a hard link in FOLDER, since it doesn't lose anything by that.
-- `--overwrite` won't replace another user's folder, or one whose group has rights of its own and
-  isn't the group that a new folder would get. It says that access is denied (exit 3).
+- Even if it's empty, a FOLDER is refused (exit 3) if it's another user's, if the user may not write
+  it, or if it's in a group that they can't give a new folder, whatever that group's rights. Those
+  refusals come last. So does that of a FOLDER whose permissions change during the run.
+- FOLDER's extended attributes aren't kept, apart from its access lists.
 - Only a lowercase `.lvl` lets `--overwrite` delete an empty file.
 - The refusal of an `--out` that's a file or a link doesn't suggest `--overwrite`.
 - A level that's named twice in a `report` has its unresolved cells listed and counted twice.

@@ -11,6 +11,7 @@ import ./game { Game }
 import ./level { Level }
 import ./level_file
 import ./lines { Mistake }
+import ./permissions
 import ./report { NamedLevel }
 import ./stage { Stage }
 
@@ -206,6 +207,7 @@ pub fn save_levels(levels: [NamedLevel], folder: cli.File, overwrite: Bool, inpu
     fail match e {
       Failure(failure) => failure
       deleting.Kept(kept) => not_replaced(folder, "{name_in(folder, kept.name)} {kept.why}")
+      permissions.NotKept(lost) => not_replaced(folder, lost.why)
       stage.Refusal(refused) => not_saved(folder, refused.why)
       io.Error { reason: :exists, .. } => not_saved(folder, already_exists)
       io.Error(cause) => not_saved(folder, "{cause.reason}")

@@ -14,6 +14,7 @@ import unix { FileControl, FileInfo }
 import ./deleting
 import ./level { Level }
 import ./level_file
+import ./permissions { Permissions }
 
 // A level, and the name of its file.
 pub data Entry { name: Str, level: read Level }
@@ -104,6 +105,7 @@ fn Stage.has_target(self) -> Bool { kind_of(@parent, @target_name) is not none }
 // Saves the levels if `--out` is new or empty, and otherwise returns false.
 pub fn Stage.fill(self, entries: [Entry]) -> Bool {
   claim never uses FileControl.swap_in
+  claim before Fs.rename(_, _) { has_kept_permissions() }
 
   is_new = not @has_target()
   if is_new {
@@ -112,8 +114,9 @@ pub fn Stage.fill(self, entries: [Entry]) -> Bool {
   } else {
     names = @target().list_names() catch io.Error { reason: :denied, .. } { return false }
     if not names.is_empty() { return false }
-    @make_draft_like_target()
+    wanted = @make_draft_like_target()
     @write(entries)
+    permissions.require_same(@target(), wanted)
   }
 
   @rename_spare(is_new) catch e {
@@ -137,13 +140,16 @@ fn Stage.rename_spare(self, is_new: Bool) {
 
 // Saves the levels in place of a folder that holds only levels.
 pub fn Stage.replace(self, entries: [Entry]) {
-  @make_draft_like_target()
+  claim before Stage.swap(_) { Stage.swap called or has_kept_permissions() }
+
+  wanted = @make_draft_like_target()
   @write(entries)
 
   // Writing the levels takes time, in which the old folder may have changed.
   deleting.require_only_levels(@target())
+  permissions.require_same(@target(), wanted)
   @swap()
-  @require_harmless_swap(entries) catch e {
+  @require_harmless_swap(entries, wanted) catch e {
     @swap()
     fail e
   }
@@ -152,15 +158,10 @@ pub fn Stage.replace(self, entries: [Entry]) {
 }
 
 // The permissions come before the levels, so that those get what any new file in `--out` would.
-fn Stage.make_draft_like_target(self) {
+fn Stage.make_draft_like_target(self) -> Permissions {
   target = @target()
   @folder.make_folders(draft, mode: file_details.metadata_of(target).mode & 0o777, durable: false)
-  new = @folder.subfolder(draft)
-  if file_details.metadata_of(new).user != file_details.metadata_of(target).user {
-    fail Refusal { why: "it belongs to another user" }
-  }
-
-  if not file_details.copy_permissions(target, new) { fail target.error("", :denied) }
+  permissions.copy_from(target, to: @folder.subfolder(draft))
 }
 
 // Fills the draft, which becomes the spare folder only once its levels are safely on the disk.
@@ -197,8 +198,9 @@ fn Stage.swap(self) {
 
 // Whatever arrived just before the swap will be moved to the new folder. But that can't be done if
 // a new level has its name, and a subfolder can't be moved by someone who may not write it.
-fn Stage.require_harmless_swap(self, entries: [Entry]) {
+fn Stage.require_harmless_swap(self, entries: [Entry], wanted: Permissions) {
   old_folder = @folder.subfolder(spare)
+  permissions.require_same(old_folder, wanted)
   new_names = Set.of(entries.map(entry => Text(entry.name)))
   for entry in old_folder.list() {
     if entry.stat.kind is :folder or new_names.has(entry.name) {
@@ -363,4 +365,13 @@ fn rename_new(from: OpenFile, name: [u8], into: OpenFile, new_name: [u8]) {
 
 fn error_at(name: [u8], reason: FsError) -> io.Error {
   io.Error { path: system.decode_file_name(name), reason }
+}
+
+// ## The terms of the claims
+
+// Whether the draft has been given some permissions, and the latest check found those in `--out`.
+spec fn has_kept_permissions() -> Bool {
+  last permissions.copy_from returned given
+    and last permissions.require_same(_, wanted) returned _
+    and wanted == given
 }
