@@ -1322,7 +1322,7 @@ test "whenever a run is killed, the next one finds a late file in FOLDER" with s
   })
 }
 
-// Kills an overwrite at the first moment that leaves notes.txt outside `game`.
+// Kills an overwrite at a moment that leaves notes.txt outside `game`. There are dozens in a row.
 fn strand_notes() {
   old_levels = contents_of("game")
   var operation = 1
@@ -1331,7 +1331,7 @@ fn strand_notes() {
     if not io.exists("game/notes.txt") { return }
     io.remove_tree(".partial-tree-of-game")
     reset_game(old_levels)
-    operation += 1
+    operation += 15
   }
 }
 
