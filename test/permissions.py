@@ -14,12 +14,14 @@ os.umask(0o022)
 # Lets one more user read the folder, or what's made in it, and gives its group nothing.
 def add_reader(path, name, user):
     entries = [(1, 7, -1), (2, 5, user), (4, 0, -1), (16, 5, -1), (32, 0, -1)]
-    os.setxattr(path, name, struct.pack("<I", 2) + b"".join(struct.pack("<HHi", *e) for e in entries))
+    packed = b"".join(struct.pack("<HHi", *entry) for entry in entries)
+    os.setxattr(path, name, struct.pack("<I", 2) + packed)
 
 
 def access(path):
     stat = os.stat(path)
-    lists = {name: os.getxattr(path, name) for name in os.listxattr(path) if name in (ACCESS, DEFAULT)}
+    names = {ACCESS, DEFAULT} & set(os.listxattr(path))
+    lists = {name: os.getxattr(path, name) for name in names}
     return oct(stat.st_mode), stat.st_uid, stat.st_gid, lists
 
 
