@@ -4,27 +4,25 @@
 None.
 
 ## Rules that must always hold
-1. After a rebase, every cell shows the same picture, the same way round, in the same place. Where I
-   replaced a tile, its flips and the replacement's flips are combined correctly.
+1. After a rebase or a sync, every cell shows the same picture, the same way round, in the same
+   place. A sync knows a picture by its tile's name. Where I replaced a tile, its cells show the
+   replacement, with the flips combined correctly. A cell that names no tile never starts to show
+   one, and I'm told where it is.
 2. A tile that's still in use is never removed unless I name a replacement.
-3. A cell that names no tile never starts to show one, and I'm told where it is.
-4. Each layer is stored in the smaller of the two forms, and reads back exactly as it was.
+3. What an updated level holds never depends on which other levels were given.
+4. Syncing a synced level again, with the same files, changes no byte of it.
 5. A tile is reported as unused only if no cell of my levels shows it, and every such tile is.
-6. I get all of my updated levels or none of them, even if the run is killed, and my input files are
-   never changed. So `--overwrite` doesn't update levels in place.
+6. Each layer is stored in the smaller of the two forms, and reads back exactly as it was. What
+   `sets` and `show` print for a level that I built builds the same level.
 7. No word of my text is ever cut short by a `#`. It's read whole, or the file is refused.
-8. `build` never changes a file that holds anything other than a level. It needn't notice one that's
+8. I get all of my updated levels or none of them, even if the run is killed, and my input files are
+   never changed. `--overwrite` deletes or changes nothing but levels and empty `.lvl` files.
+   Anything else is kept, whenever it was put in FOLDER, and if a kill leaves it somewhere else, no
+   later run deletes it. After an overwrite succeeds, FOLDER holds exactly the files that the same
+   run would have written to a new folder, and whatever arrived meanwhile and had to be kept.
+9. `build` never changes a file that holds anything other than a level. It needn't notice one that's
    saved to its own `-o` while it runs.
-9. What `sets` and `show` print for a level that I built builds the same level.
-10. After a sync, every cell shows the tile of the same name, or its replacement, the right way
-    round, and no unresolved cell starts to show a tile.
-11. Syncing a synced level again, with the same files, changes no byte of it.
-12. What an updated level holds never depends on which other levels were given.
-13. After a run with `--overwrite` succeeds, FOLDER holds exactly the files that the same run would
-    have written to a new folder, and whatever arrived meanwhile that rule 14 keeps.
-14. `--overwrite` never deletes or changes anything but a level or an empty `.lvl` file, whenever it
-    was put in FOLDER. If a kill leaves it somewhere else, no later run deletes it.
-15. No run changes who may read or write FOLDER.
+10. No run changes who may read or write FOLDER.
 
 ## Other rules
 - An unresolved cell is one whose number is past the last tile of the last set. It's reported, and
