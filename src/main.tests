@@ -39,6 +39,12 @@ fn build_yard() -> CommandResult {
   run_command("build sets.txt yard.txt -o yard.lvl")
 }
 
+// Writes a level with no layers, whose sets may be ones that `build` would refuse.
+fn write_bare_level(path: Str, sets: [TileSet]) {
+  level = Level { sets, grid: Grid { width: 1, height: 1 }, layers: [] }
+  write_file(path, level_file.encode(level))
+}
+
 fn stopped(exit_code: u8, message: Str) -> CommandResult {
   CommandResult { exit_code, stderr: "{message}\n" }
 }
@@ -364,12 +370,7 @@ test "levels with different sets aren't mixed" with scenarios {
 test "a level whose sets repeat a name is refused as damaged" with scenarios {
   with_cave(() => {
     sets = [TileSet { name: "x", tiles: ["a"] }, TileSet { name: "y", tiles: ["a"] }]
-    write_file("bad.lvl", level_file.encode(Level {
-      sets,
-      grid: Grid { width: 1, height: 1 },
-      layers: [],
-    }))
-
+    write_bare_level("bad.lvl", sets)
     expect run_command("report bad.lvl")
       == stopped(1, "bad.lvl: this level file is damaged: there's already a tile named a")
   })
@@ -377,12 +378,7 @@ test "a level whose sets repeat a name is refused as damaged" with scenarios {
 
 test "a level file with a stray character in a name can still be used" with scenarios {
   with_cave(() => {
-    write_file("odd.lvl", level_file.encode(Level {
-      sets: [TileSet { name: "x", tiles: ["a\u{a0}b"] }],
-      grid: Grid { width: 1, height: 1 },
-      layers: [],
-    }))
-
+    write_bare_level("odd.lvl", [TileSet { name: "x", tiles: ["a\u{a0}b"] }])
     write_file("changes.txt", "add c to x")
     expect run_command("rebase changes.txt odd.lvl -o new").exit_code == 0
     expect run_command("sets new/odd.lvl").stdout == "x:\n  a\u{a0}b c  # 1-2\n"
@@ -750,11 +746,7 @@ test "one bad input stops the whole sync" with scenarios {
   with_old_levels(() => {
     write_file("sets.txt", roomy_sets)
     write_file("twice.txt", "{roomy_sets}grass")
-    write_file("bad.lvl", level_file.encode(Level {
-      sets: [TileSet { name: "x", tiles: ["dirt", "dirt"] }],
-      grid: Grid { width: 1, height: 1 },
-      layers: [],
-    }))
+    write_bare_level("bad.lvl", [TileSet { name: "x", tiles: ["dirt", "dirt"] }])
 
     expect run_command("sync twice.txt cave.lvl -o new")
       == stopped(1, "twice.txt:3: there's already a tile named grass")
@@ -820,11 +812,18 @@ fn with_game(scene: fn()) {
 }
 
 // Each command that takes --overwrite, with its inputs.
-const updates: List<Text> = ["rebase changes.txt hill.lvl cave.lvl", "sync current.txt hill.lvl"]
+const rebase_both = "rebase changes.txt hill.lvl cave.lvl"
+const sync_hill = "sync current.txt hill.lvl"
+const updates: List<Text> = [rebase_both, sync_hill]
 
-// Returns each entry's name, with its bytes if it's a file.
-fn contents_of(folder: Str) -> List<(Text, List<u8>?)> {
-  io.list_names("./{folder}").map(name => (copy name, read_file_bytes("{folder}/{name}")))
+const overwrite_game: Text = "{rebase_both} -o game --overwrite"
+
+// What a folder holds, in order of name. Only a file has bytes.
+type Contents = List<Entry>
+data Entry { name: Text, bytes: List<u8>? }
+
+fn contents_of(folder: Str) -> Contents {
+  io.list_names("./{folder}").map(name => Entry { name, bytes: read_file_bytes("{folder}/{name}") })
 }
 
 // Expects a command to be stopped, and to leave `game` as it was and nothing beside it.
@@ -836,17 +835,16 @@ fn expect_refusal(command: Str, refusal: CommandResult) {
 
 test "--overwrite writes to one folder again and again" with scenarios {
   with_game(() => {
-    expect run_command("rebase changes.txt hill.lvl cave.lvl -o game --overwrite")
-      == CommandResult {
-        stdout: """
-          game/hill.lvl: layer ground is dense, 12 bytes
-          game/cave.lvl: layer ground is sparse, 12 bytes
-          unused tiles: 1
-            terrain: sand
-          unresolved cells: 0
+    expect run_command(overwrite_game) == CommandResult {
+      stdout: """
+        game/hill.lvl: layer ground is dense, 12 bytes
+        game/cave.lvl: layer ground is sparse, 12 bytes
+        unused tiles: 1
+          terrain: sand
+        unresolved cells: 0
 
-          """,
-      }
+        """,
+    }
 
     synced = """
       game/hill.lvl: layer ground is dense, 12 bytes
@@ -899,14 +897,13 @@ test "a file, a link and `.` are refused alike, with --overwrite or without" wit
 
 fn kept(why: Str) -> CommandResult { stopped(3, "game: it wasn't replaced, since {why}") }
 
+fn kept_file(name: Str) -> CommandResult { kept("game/{name} isn't a version 1 level file") }
+
 test "--overwrite keeps a folder with a file that isn't a level, hidden or not" with scenarios {
   with_game(() => {
     name = each(".notes", "hill.lvl", "zoo.lvl")
     write_file("game/{name}", each("\n", "TLVL", "TLVL\u{2}more", " TLVL\u{1}"))
-    expect_refusal(
-      "{each(updates)} -o game --overwrite",
-      kept("game/{name} isn't a version 1 level file"),
-    )
+    expect_refusal("{each(updates)} -o game --overwrite", kept_file(name))
   })
 }
 
@@ -914,7 +911,7 @@ test "--overwrite deletes an empty file only if its name ends in .lvl" with scen
   with_numbered_cave(() => {
     name = each("report.txt", ".gitkeep", "lvl", "old.lvl.bak", "old.LVL")
     for path in ["game/{name}", "game/old.lvl", "stubs/old.lvl"] { write_file(path, "") }
-    refusal = kept("game/{name} isn't a version 1 level file")
+    refusal = kept_file(name)
     expect_refusal("rebase changes.txt cave.lvl -o game --overwrite", refusal)
 
     // That comes before the refusal of an input.
@@ -969,7 +966,7 @@ test "--overwrite keeps a folder that it can't list" with scenarios {
   with_game(() => {
     before = contents_of("game")
     file_details.chmod("game", each(0o300, 0))
-    expect run_command("{updates[0]} -o game") == not_empty("game")
+    expect run_command("{rebase_both} -o game") == not_empty("game")
     expect run_command("{each(updates)} -o game --overwrite")
       == stopped(3, "game: access is denied")
     file_details.chmod("game", 0o700)
@@ -983,7 +980,6 @@ test "--overwrite makes no difference to a new or empty folder" with scenarios {
     expected = (run_command(command), contents_of("new"))
     io.remove_tree("new")
     if each(false, true) {
-      // A folder with a group of its own may be filled, though it couldn't be replaced.
       io.make_folders("new")
       file_details.chown("new", none, 5)
       file_details.chmod("new", 0o770)
@@ -1100,7 +1096,7 @@ test "a text file in FOLDER is refused as one, even if it's an input" with scena
     write_file("game/changes.txt", "add sand after grass")
     expect_refusal(
       "rebase game/changes.txt game/hill.lvl -o game --overwrite",
-      kept("game/changes.txt isn't a version 1 level file"),
+      kept_file("changes.txt"),
     )
   })
 }
@@ -1112,12 +1108,11 @@ test "whatever fails, --overwrite leaves all of the old levels or all of the new
 
 test "two runs with --overwrite don't mix their levels" with scenarios {
   with_game(() => {
-    // A save also gives way, as busy, to one that swaps the folder while it's being looked at.
     out = each("game", "new")
     check_concurrent(
-      "{updates[0]} -o {out} --overwrite",
-      "{updates[1]} -o {out} --overwrite",
-      busy: ["in progress", "{out}: it's busy"],
+      "{rebase_both} -o {out} --overwrite",
+      "{sync_hill} -o {out} --overwrite",
+      busy: ["in progress"],
     )
   })
 }
@@ -1135,7 +1130,7 @@ test "a file that's put in FOLDER before the last level is written is kept" with
     (outcome, was_in_time) = sim.pause_at_file_operation(
       operation,
       1m,
-      () => run_command("rebase changes.txt hill.lvl cave.lvl -o game --overwrite"),
+      () => run_command(overwrite_game),
       _ => {
         if io.exists("game/cave.lvl") or is_being_written("cave.lvl") { return false }
         write_file("game/notes.txt", "notes")
@@ -1145,13 +1140,11 @@ test "a file that's put in FOLDER before the last level is written is kept" with
 
     if operation == 120 { expect was_in_time != true }  // So no operation was left out.
     if was_in_time == true {
-      expect outcome == kept("game/notes.txt isn't a version 1 level file")
+      expect outcome == kept_file("notes.txt")
       expect io.list_names("game") == ["hill.lvl", "notes.txt", "stale.lvl", "stub.lvl"]
     }
   })
 }
-
-const overwrite_game = "rebase changes.txt hill.lvl cave.lvl -o game --overwrite"
 
 // Overwrites `game`, and calls `interfere` just before that file operation. Its result is none if
 // the run didn't have so many.
@@ -1167,10 +1160,12 @@ fn overwrite_pausing<T: Owned>(
   )
 }
 
-fn reset_game(contents: [(Text, List<u8>?)]) {
+fn reset_game(contents: Contents) {
   io.remove_tree("game")
   io.make_folders("game")
-  for (name, bytes) in contents { write_file("game/{name}", bytes else panic("it's a file")) }
+  for entry in contents {
+    write_file("game/{entry.name}", entry.bytes else panic("it's a file"))
+  }
 }
 
 test "a file that's saved in FOLDER at any moment of an overwrite is still there" with scenarios {
@@ -1221,14 +1216,14 @@ fn Arrival.is_at(self, path: Str) -> Bool {
   }
 }
 
-fn without(contents: [(Text, List<u8>?)], name: Str) -> List<(Text, List<u8>?)> {
-  contents.filter(entry => entry.0 != name)
+fn without(contents: Contents, name: Str) -> Contents {
+  contents.filter(entry => entry.name != name)
 }
 
 // Has another program save something at each moment of a run in turn. It opens `game` just then,
 // or has had it open all along, as a shell that's in it would.
 fn check_arrivals(arrival: Arrival, starts_empty: Bool, is_open_all_along: Bool) {
-  old_levels: List<(Text, List<u8>?)> = if starts_empty { [] } else { contents_of("game") }
+  old_levels: Contents = if starts_empty { [] } else { contents_of("game") }
   (report, new_levels) = (run_command(overwrite_game).stdout, contents_of("game"))
   beside = io.list_names(".")
   var operation = 0
@@ -1302,10 +1297,8 @@ test "whenever a run is killed, the next one finds a late file in FOLDER" with s
   set_time_limit(120s)
   with_game(() => {
     if each(false, true) { disable_swaps() }
-    (next_run, refusal) = each(
-      (overwrite_game, kept("game/notes.txt isn't a version 1 level file")),
-      ("sync current.txt hill.lvl -o game", not_empty("game")),
-    )
+    (next_run, refusal) =
+      each((overwrite_game, kept_file("notes.txt")), ("{sync_hill} -o game", not_empty("game")))
 
     (old_levels, beside) = (contents_of("game"), io.list_names("."))
     _ = run_command(overwrite_game)
@@ -1335,8 +1328,11 @@ fn strand_notes() {
   }
 }
 
-const saved_twice = "game: two files were saved as notes.txt, so one of them is now notes.txt.1"
-const notes_kept = "game: it wasn't replaced, since game/notes.txt isn't a version 1 level file"
+// Adds the warning that comes before a refusal if notes.txt was taken when it was moved back.
+fn after_warning(refusal: CommandResult) -> CommandResult {
+  warning = "game: two files were saved as notes.txt, so one of them is now notes.txt.1"
+  CommandResult { ..refusal, stderr: "{warning}\n{refusal.stderr}" }
+}
 
 test "whatever fails in the run after a kill, a late file isn't lost" with scenarios {
   set_time_limit(120s)
@@ -1346,8 +1342,8 @@ test "whatever fails in the run after a kill, a late file isn't lost" with scena
 
     // A power cut during a move can leave the file in both places, and then there's a warning too.
     outcome = run_command(overwrite_game)
-    warning = if io.exists("game/notes.txt.1") { "{saved_twice}\n" } else { "" }
-    expect outcome == stopped(3, "{warning}{notes_kept}")
+    refusal = kept_file("notes.txt")
+    expect outcome == if io.exists("game/notes.txt.1") { after_warning(refusal) } else { refusal }
     expect read_file("game/notes.txt") == "notes"
   })
 }
@@ -1361,7 +1357,7 @@ test "a late file outlasts FOLDER's removal, and a newer file of its name" with 
       expect read_file("game/notes.txt") == "notes"
     } else {
       write_file("game/notes.txt", "newer")
-      expect run_command(overwrite_game) == stopped(3, "{saved_twice}\n{notes_kept}")
+      expect run_command(overwrite_game) == after_warning(kept_file("notes.txt"))
       expect read_file("game/notes.txt") == "newer" and read_file("game/notes.txt.1") == "notes"
     }
   })
@@ -1380,7 +1376,7 @@ test "FOLDER keeps its mode and its group" with scenarios {
   })
 }
 
-// The simulated disk has no access lists, so test/permissions.sh covers those.
+// The simulated disk has no access lists, so test/permissions.py covers those.
 fn access_to_game() -> (Int, Int, Int) {
   details = file_details.metadata("game", follow: false) else panic("game is missing")
   (details.user, details.group, details.mode)
