@@ -1117,29 +1117,22 @@ test "two runs with --overwrite don't mix their levels" with scenarios {
   })
 }
 
-// The levels are written inside a hidden folder beside `game`.
-fn is_being_written(name: Str) -> Bool {
-  io
-    .walk(".", _ => true)
-    .any(entry => entry.name.starts_with(".partial-tree-of-game/") and entry.name.ends_with(name))
+// Saves game/notes.txt, or returns false if the run has begun to write its last level.
+fn save_notes_early() -> Bool {
+  is_being_written = io.walk(".", _ => true).any(entry => {
+    entry.name.starts_with(".partial-tree-of-game/") and entry.name.ends_with("cave.lvl")
+  })
+
+  if io.exists("game/cave.lvl") or is_being_written { return false }
+  write_file("game/notes.txt", "notes")
+  true
 }
 
 test "a file that's put in FOLDER before the last level is written is kept" with scenarios {
   with_game(() => {
-    operation = each(1..=120)
-    (outcome, was_in_time) = sim.pause_at_file_operation(
-      operation,
-      1m,
-      () => run_command(overwrite_game),
-      _ => {
-        if io.exists("game/cave.lvl") or is_being_written("cave.lvl") { return false }
-        write_file("game/notes.txt", "notes")
-        true
-      },
-    )
-
-    if operation == 120 { expect was_in_time != true }  // So no operation was left out.
-    if was_in_time == true {
+    var runs = PausedRuns(contents_of("game"))
+    while runs.next((_, _) => save_notes_early()) is some((outcome, was_in_time)) {
+      if not was_in_time { continue }
       expect outcome == kept_file("notes.txt")
       expect io.list_names("game") == ["hill.lvl", "notes.txt", "stale.lvl", "stub.lvl"]
     }
@@ -1168,14 +1161,31 @@ fn reset_game(contents: Contents) {
   }
 }
 
+// Steps through an overwrite of `game`. Each run starts from the same contents, and is paused
+// `stride` file operations later than the one before.
+type PausedRuns { start: Contents, stride: Int, operation: Int = 1 }
+
+fn PausedRuns.new(start: Contents, stride: Int = 1) -> PausedRuns { PausedRuns { start, stride } }
+
+// Makes the next run, and returns its outcome and what `interfere` did in the pause, or none once a
+// run ends before its pause. `interfere` gets the process, and the folder that was `game` at first.
+fn PausedRuns.next<T: Owned>(
+  edit self,
+  interfere: concurrent fn(Int, io.Folder) -> T,
+) -> (CommandResult, T)? {
+  reset_game(@start)
+  old_folder = io.Folder.open_to_edit("game")
+  (outcome, done) = overwrite_pausing(@operation, process => interfere(process, old_folder))
+  expect done is not none or @operation > 1  // Otherwise a test's loop would check nothing.
+  @operation += @stride
+  (outcome, try done)
+}
+
 test "a file that's saved in FOLDER at any moment of an overwrite is still there" with scenarios {
   with_game(() => {
-    before = contents_of("game")
-    var operation = 1
-    while overwrite_pausing(operation, _ => write_file("game/notes.txt", "notes")).1 is not none {
+    var runs = PausedRuns(contents_of("game"))
+    while runs.next((_, _) => write_file("game/notes.txt", "notes")) is not none {
       expect read_file("game/notes.txt") == "notes"
-      reset_game(before)
-      operation += 1
     }
   })
 }
@@ -1226,14 +1236,11 @@ fn check_arrivals(arrival: Arrival, starts_empty: Bool, is_open_all_along: Bool)
   old_levels: Contents = if starts_empty { [] } else { contents_of("game") }
   (report, new_levels) = (run_command(overwrite_game).stdout, contents_of("game"))
   beside = io.list_names(".")
-  var operation = 0
+  var runs = PausedRuns(old_levels)
   loop {
-    operation += 1
-    reset_game(old_levels)
-    opened = io.Folder.open_to_edit("game")
-    (outcome, some(was_saved)) = overwrite_pausing(operation, _ => {
+    (outcome, was_saved) = runs.next((_, old_folder) => {
       if is_open_all_along {
-        arrival.save_in(opened)
+        arrival.save_in(old_folder)
       } else {
         io.exists("game") and arrival.save_in(io.Folder.open_to_edit("game"))
       }
@@ -1280,17 +1287,16 @@ fn disable_swaps() {
   })
 }
 
-// Kills an overwrite just after a file has arrived in the folder that was `game` when it began.
-// Returns false if that's too late.
-fn kill_after_arrival(operation: Int) -> Bool {
-  opened = io.Folder.open_to_edit("game")
-  (_, saved) = overwrite_pausing(operation, process => {
-    was_saved = Arrival.text.save_in(opened)
+// Kills the next run just after a file has arrived in the old folder. Returns false if that's too
+// late.
+fn kill_after_arrival(edit runs: PausedRuns) -> Bool {
+  run = runs.next((process, old_folder) => {
+    was_saved = Arrival.text.save_in(old_folder)
     sim.kill(process)
     was_saved
   })
 
-  saved == true
+  run is some((_, true))
 }
 
 test "whenever a run is killed, the next one finds a late file in FOLDER" with scenarios {
@@ -1303,28 +1309,22 @@ test "whenever a run is killed, the next one finds a late file in FOLDER" with s
     (old_levels, beside) = (contents_of("game"), io.list_names("."))
     _ = run_command(overwrite_game)
     new_levels = contents_of("game")
-    var operation = 1
-    loop {
-      reset_game(old_levels)
-      if not kill_after_arrival(operation) { break }
+    var runs = PausedRuns(old_levels)
+    while kill_after_arrival(edit runs) {
       expect run_command(next_run) == refusal
       expect read_file("game/notes.txt") == "notes" and io.list_names(".") == beside
       expect [old_levels, new_levels].has(without(contents_of("game"), "notes.txt"))
-      operation += 1
     }
   })
 }
 
 // Kills an overwrite at a moment that leaves notes.txt outside `game`. There are dozens in a row.
 fn strand_notes() {
-  old_levels = contents_of("game")
-  var operation = 1
+  var runs = PausedRuns(contents_of("game"), stride: 15)
   loop {
-    expect kill_after_arrival(operation)
+    expect kill_after_arrival(edit runs)
     if not io.exists("game/notes.txt") { return }
     io.remove_tree(".partial-tree-of-game")
-    reset_game(old_levels)
-    operation += 15
   }
 }
 
@@ -1430,12 +1430,9 @@ test "FOLDER is left as it was if its permissions can't be kept" with scenarios 
 
 test "a change of FOLDER's mode during an overwrite isn't undone" with scenarios {
   with_game(() => {
-    old_levels = contents_of("game")
-    var operation = 1
-    while overwrite_pausing(operation, _ => file_details.chmod("game", 0o700)).1 is not none {
+    var runs = PausedRuns(contents_of("game"))
+    while runs.next((_, _) => file_details.chmod("game", 0o700)) is not none {
       expect access_to_game().2 == 0o700
-      reset_game(old_levels)
-      operation += 1
     }
   })
 }
