@@ -1,4 +1,5 @@
-// These tests run the real main on a simulated machine.
+// These tests run the real main on a simulated machine, as do those in src/end_to_end/.
+
 import file_details
 import io
 import sim
@@ -6,73 +7,18 @@ import server/scenarios {
   CommandResult, check_all_or_nothing, check_concurrent, main_host, read_file, read_file_bytes,
   run_command, write_file,
 }
-import ./level { Grid, Level }
-import ./level_file
+import ./end_to_end/helpers {
+  already_exists, build_yard, changes, not_empty, stopped, with_cave, with_numbered_cave,
+  write_bare_level,
+}
 import ./model {
   CellPlan, Flip, LayerPlan, LevelPlan, Model, RulePlan, SetsPlan, Step, Tile, TilePlan,
 }
 import ./tiles { TileSet }
 
-const sets_source = "terrain: grass ramp_up ramp_down lava\nprops: torch chest\n"
-
-const cave_source = """
-  size 3 2
-  layer ground
-  row ramp_up grass ramp_down:r90
-  row lava grass:v ramp_down:h
-  layer props
-  at 2 1 torch:h
-  """
-
-// Runs a test's commands on a machine that has these sources, and cave.lvl built from them.
-fn with_cave(scene: fn()) {
-  sources: [(Str, [u8])] = [("sets.txt", sets_source), ("cave.txt", cave_source)]
-  scenarios.run(main, autostart: false, files: sources, () => {
-    expect run_command("build sets.txt cave.txt -o cave.lvl").exit_code == 0
-    scene()
-  })
-}
-
-// Builds yard.lvl, which has a chest and a cell that names no tile.
-fn build_yard() -> CommandResult {
-  write_file("yard.txt", "size 40 30\nlayer props\nat 7 20 chest:v 7:h")
-  run_command("build sets.txt yard.txt -o yard.lvl")
-}
-
-// Writes a level with no layers, whose sets may be ones that `build` would refuse.
-fn write_bare_level(path: Str, sets: [TileSet]) {
-  level = Level { sets, grid: Grid { width: 1, height: 1 }, layers: [] }
-  write_file(path, level_file.encode(level))
-}
-
-fn stopped(exit_code: u8, message: Str) -> CommandResult {
-  CommandResult { exit_code, stderr: "{message}\n" }
-}
-
-test "a level that's built can be shown" with scenarios {
-  with_cave(() => {
-    expect run_command("show cave.lvl").stdout == """
-      size 3 2
-
-      layer ground  # dense, 24 bytes
-      row ramp_up grass   ramp_down:r90
-      row lava    grass:v ramp_down:h
-
-      layer props  # sparse, 12 bytes
-      at 2 1 torch:h
-
-      """
-    expect run_command("show --numbers cave.lvl").stdout.ends_with("at 2 1 2147483653\n")
-  })
-}
-
-test "what's shown builds the same file again" with scenarios {
-  with_cave(() => {
-    write_file("sets2.txt", run_command("sets cave.lvl").stdout)
-    write_file("cave2.txt", run_command(each("show cave.lvl", "show --numbers cave.lvl")).stdout)
-    expect run_command("build sets2.txt cave2.txt -o cave2.lvl").exit_code == 0
-    expect read_file_bytes("cave2.lvl") == read_file_bytes("cave.lvl")
-  })
+// Runs a test's commands on a machine that has the program, and these files.
+pub fn with_files(sources: [(Str, [u8])], scene: fn()) {
+  scenarios.run(main, autostart: false, files: sources, () => scene())
 }
 
 test "a failure names its file" with scenarios {
@@ -88,107 +34,6 @@ test "a failure names its file" with scenarios {
     expect run_command("build sets.txt cave.txt -o none/x")
       == stopped(3, "none/x: no such file or folder")
     expect run_command("build sets.txt").exit_code == 2
-  })
-}
-
-fn stray_hash(place: Str, word: Str) -> CommandResult {
-  stopped(1, "{place}: `{word}` has a `#` in it: put a space before a comment")
-}
-
-test "build refuses a `#` in a word of either source" with scenarios {
-  scenarios.run(main, autostart: false, () => {
-    command = "build sets.txt cave.txt -o cave.lvl"
-    write_file("sets.txt", "walls: wall#1 door\nprops: torch\n")
-    write_file("cave.txt", "size 2 1\nlayer ground\nrow 1 2\n")
-    expect run_command(command) == stray_hash("sets.txt:1", "wall#1")
-
-    write_file("sets.txt", "walls: wall door\nprops: torch\n")
-    write_file("cave.txt", "size 2 1\nlayer ground\nat 0 0 wall# door\n")
-    expect run_command(command) == stray_hash("cave.txt:3", "wall#")
-
-    write_file("cave.txt", "size 2 1# note\n")
-    expect run_command(command) == stray_hash("cave.txt:1", "1#")
-    expect read_file_bytes("cave.lvl") is none
-  })
-}
-
-test "a `#` is harmless in a comment, but refused in a word of a change" with scenarios {
-  scenarios.run(main, autostart: false, () => {
-    write_file(
-      "sets.txt",
-      "\u{feff}#sheet#1\r\nwalls: wall door\t#was door#2\r\nprops: torch #\r\n",
-    )
-    write_file(
-      "cave.txt",
-      """
-        ## cave ##
-        size 2 1 #small
-        layer ground
-          # row door#2 .
-        row wall door
-
-        """,
-    )
-    expect run_command("build sets.txt cave.txt -o cave.lvl")
-      == CommandResult { stdout: "cave.lvl: layer ground is dense, 8 bytes\nunresolved cells: 0\n" }
-
-    write_file("bad.txt", "add moss before wall\nreplace door with wall#2:h\n")
-    expect run_command("rebase bad.txt cave.lvl -o new") == stray_hash("bad.txt:2", "wall#2:h")
-    expect read_file_bytes("new/cave.lvl") is none
-
-    write_file("changes.txt", "add moss before wall\nreplace door with wall:h # see sheet#2\n")
-    expect run_command("rebase changes.txt cave.lvl -o new") == CommandResult {
-      stdout: """
-        new/cave.lvl: layer ground is dense, 8 bytes
-        unused tiles: 2
-          walls: moss
-          props: torch
-        unresolved cells: 0
-
-        """,
-    }
-  })
-}
-
-fn misplaced_set(place: Str, word: Str) -> CommandResult {
-  stopped(
-    1,
-    "{place}: `{word}` isn't first on its line: a set's name is one word that starts a line",
-  )
-}
-
-// Runs a test's commands on a machine that has a cave whose cells were written as numbers.
-fn with_numbered_cave(scene: fn()) {
-  sources: [(Str, [u8])] = [
-    ("sets.txt", "terrain: grass  # to do: sand\ndirt\n  cave_walls: wall\n  door\n"),
-    ("cave.txt", "size 2 1\nlayer ground\nrow 3 4\n"),
-    ("current.txt", "terrain: grass dirt\ncave_walls: wall\n"),
-    ("a.txt", "replace door with wall:h\n"),
-    ("b.txt", "replace door with .\n"),
-    ("changes.txt", "add sand after grass\n"),
-  ]
-
-  scenarios.run(main, autostart: false, files: sources, () => {
-    expect run_command("build sets.txt cave.txt -o cave.lvl")
-      == CommandResult { stdout: "cave.lvl: layer ground is dense, 8 bytes\nunresolved cells: 0\n" }
-    scene()
-  })
-}
-
-test "build and sync refuse a set's name that isn't first on its line" with scenarios {
-  with_numbered_cave(() => {
-    write_file("spaced.txt", "terrain: grass dirt\ncave walls: wall door\n")
-    expect run_command("build spaced.txt cave.txt -o cave.lvl")
-      == misplaced_set("spaced.txt:2", "walls:")
-    expect run_command("show cave.lvl").stdout.ends_with("row wall door\n")
-
-    write_file(
-      "joined.txt",
-      "# Both sets on one line.\n\nterrain: grass dirt cave_walls: wall door\n",
-    )
-    expect run_command("sync joined.txt cave.lvl -o new")
-      == misplaced_set("joined.txt:3", "cave_walls:")
-    expect not io.exists("new")
   })
 }
 
@@ -219,163 +64,6 @@ test "an option with no value may be repeated" with scenarios {
   })
 }
 
-test "build won't overwrite a source" with scenarios {
-  with_cave(() => {
-    out = each("./cave.txt", "sets.txt")
-    expect run_command("build sets.txt cave.txt -o {out}")
-      == stopped(2, "{out}: --out is one of the inputs")
-    expect read_file("cave.txt") == cave_source and read_file("sets.txt") == sets_source
-  })
-}
-
-fn not_a_level(out: Str) -> CommandResult {
-  stopped(3, "{out}: it wasn't replaced, since it isn't a version 1 level file")
-}
-
-test "build won't overwrite a list of changes" with scenarios {
-  with_cave(() => {
-    write_file("changes.txt", changes)
-    expect run_command("build sets.txt cave.txt -o changes.txt") == not_a_level("changes.txt")
-    expect read_file("changes.txt") == changes
-  })
-}
-
-test "build replaces an empty file or a level, however it's damaged further on" with scenarios {
-  with_cave(() => {
-    write_file("sets.txt", "walls: wall door\nprops: torch\n")
-    write_file("cave.txt", "size 2 1\nlayer ground\nrow wall door\n")
-    write_file("old.lvl", each("", "TLVL\u{1}", "TLVL\u{1}cut short"))
-    for out in ["new.lvl", "cave.lvl", "old.lvl"] {
-      expect run_command("build sets.txt cave.txt -o {out}")
-        == CommandResult { stdout: "{out}: layer ground is dense, 8 bytes\nunresolved cells: 0\n" }
-      expect read_file_bytes(out) == read_file_bytes("new.lvl")
-    }
-  })
-}
-
-test "build keeps a file that only nearly begins as a level does" with scenarios {
-  with_cave(() => {
-    contents =
-      each("\n", "\u{0}", "T", "TLVL", "TLVL\u{0}", "TLVL\u{2}more", "tLVL\u{1}", " TLVL\u{1}")
-    write_file("old.lvl", contents)
-    expect run_command("build sets.txt cave.txt -o old.lvl") == not_a_level("old.lvl")
-    expect read_file("old.lvl") == contents
-  })
-}
-
-test "build keeps a file that it may write but not read" with scenarios {
-  with_cave(() => {
-    contents = each("", "TLVL\u{1}", "notes")
-    write_file("old.lvl", contents)
-    file_details.chmod("old.lvl", 0o200)
-    expect run_command("build sets.txt cave.txt -o old.lvl")
-      == stopped(3, "old.lvl: it wasn't replaced, since it can't be read: access is denied")
-    expect read_file("old.lvl") == contents
-  })
-}
-
-test "a mistake in a source is reported before what --out holds" with scenarios {
-  with_cave(() => {
-    write_file("bad.txt", "size 1 1\nlayer a\nrow ice")
-    expect run_command("build sets.txt bad.txt -o cave.txt")
-      == stopped(1, "bad.txt:3: there's no tile named `ice`")
-  })
-}
-
-test "two builds of one file leave one of their levels" with scenarios {
-  with_cave(() => {
-    _ = build_yard()
-    out = each("cave.lvl", "new.lvl")
-    check_concurrent("build sets.txt yard.txt -o {out}", "build sets.txt cave.txt -o {out}")
-  })
-}
-
-test "whatever fails, build leaves the old level or the new one" with scenarios {
-  with_cave(() => {
-    write_file("cave.txt", "size 1 1")
-    check_all_or_nothing("build sets.txt cave.txt -o cave.lvl")
-  })
-}
-
-test "build says how each layer is stored, and which cells name no tile" with scenarios {
-  with_cave(
-    () => expect build_yard() == CommandResult {
-      stdout: """
-        yard.lvl: layer props is sparse, 20 bytes
-        unresolved cells: 1
-          yard.lvl, layer props, at 8 20: no tile has number 7
-
-        """,
-    }
-  )
-}
-
-test "a tile is unused only if none of the levels has it" with scenarios {
-  with_cave(() => {
-    _ = build_yard()
-    expect run_command("report cave.lvl").stdout == """
-      cave.lvl: layer ground is dense, 24 bytes
-      cave.lvl: layer props is sparse, 12 bytes
-      unused tiles: 1
-        props: chest
-      unresolved cells: 0
-
-      """
-    expect run_command("report yard.lvl").stdout
-      .contains("unused tiles: 5\n  terrain: grass ramp_up ramp_down lava\n  props: torch\n")
-    expect run_command("report cave.lvl yard.lvl").stdout
-      .contains("unused tiles: 0\nunresolved cells: 1\n")
-  })
-}
-
-// Each of these differs from the cave's sets in just one way.
-const other_sets: List<Text> = [
-  "terrain: grass ramp_up ramp_down lava\nprops: chest torch",       // The order of the tiles.
-  "terrain: grass ramp_up ramp_down magma\nprops: torch chest",      // A tile's name.
-  "terrain: grass ramp_up ramp_down lava\nprops: torch chest sign",  // One more tile.
-  "ground: grass ramp_up ramp_down lava\nprops: torch chest",        // A set's name.
-  "props: grass ramp_up ramp_down lava\nterrain: torch chest",       // Which set has which name.
-  "terrain: grass ramp_up ramp_down\nprops: lava torch chest",       // Where a set ends.
-  "terrain: grass ramp_up ramp_down lava torch chest",               // Two sets are one.
-  // One more set, with no tiles.
-  "terrain: grass ramp_up ramp_down lava\nprops: torch chest\nspare:",
-]
-
-fn sets_differ(name: Str, first: Str) -> CommandResult {
-  stopped(1, "{name}: its tile sets aren't the same as those of {first}: use `sync` to update both")
-}
-
-test "levels with different sets aren't mixed" with scenarios {
-  with_cave(() => {
-    _ = run_command("build sets.txt cave.txt -o twin.lvl")
-    write_file("sets.txt", each(other_sets))
-    expect build_yard().exit_code == 0
-    write_file("changes.txt", "")
-    for command in ["report", "rebase -o new changes.txt"] {
-      for levels in [
-        "cave.lvl yard.lvl",
-        "cave.lvl yard.lvl twin.lvl",
-        "cave.lvl twin.lvl yard.lvl",
-      ] {
-        expect run_command("{command} {levels}") == sets_differ("yard.lvl", "cave.lvl")
-      }
-
-      expect run_command("{command} yard.lvl cave.lvl") == sets_differ("cave.lvl", "yard.lvl")
-    }
-
-    expect read_file_bytes("new/cave.lvl") is none
-  })
-}
-
-test "a level whose sets repeat a name is refused as damaged" with scenarios {
-  with_cave(() => {
-    sets = [TileSet { name: "x", tiles: ["a"] }, TileSet { name: "y", tiles: ["a"] }]
-    write_bare_level("bad.lvl", sets)
-    expect run_command("report bad.lvl")
-      == stopped(1, "bad.lvl: this level file is damaged: there's already a tile named a")
-  })
-}
-
 test "a level file with a stray character in a name can still be used" with scenarios {
   with_cave(() => {
     write_bare_level("odd.lvl", [TileSet { name: "x", tiles: ["a\u{a0}b"] }])
@@ -384,8 +72,6 @@ test "a level file with a stray character in a name can still be used" with scen
     expect run_command("sets new/odd.lvl").stdout == "x:\n  a\u{a0}b c  # 1-2\n"
   })
 }
-
-const changes = "add sand after grass\nreplace ramp_down with ramp_up:h\nreplace lava with .\n"
 
 test "rebase writes the updated levels, and reports on them" with scenarios {
   with_cave(() => {
@@ -487,12 +173,6 @@ test "an unresolved number that can't shift is refused" with scenarios {
   })
 }
 
-const already_exists = "it already exists, and --out needs a new or empty folder"
-
-fn not_empty(out: Str) -> CommandResult {
-  stopped(3, "{out}: {already_exists}: use --overwrite to replace the levels in it")
-}
-
 test "rebase never replaces a file" with scenarios {
   with_cave(() => {
     write_file("changes.txt", changes)
@@ -541,7 +221,7 @@ fn with_old_levels(scene: fn()) {
     ("sets.txt", "terrain: grass sand dirt ramp\nwater:\nprops: chest torch lamp key\n"),
   ]
 
-  scenarios.run(main, autostart: false, files: sources, () => {
+  with_files(sources, () => {
     expect run_command("build first.txt cave.txt -o cave.lvl") == CommandResult {
       stdout: """
         cave.lvl: layer ground is dense, 24 bytes
@@ -796,7 +476,7 @@ fn with_game(scene: fn()) {
     ("game/stub.lvl", ""),
   ]
 
-  scenarios.run(main, autostart: false, files: sources, () => {
+  with_files(sources, () => {
     expect run_command("build sets.txt hill.txt -o hill.lvl") == CommandResult {
       stdout: "hill.lvl: layer ground is dense, 12 bytes\nunresolved cells: 0\n",
     }
@@ -1441,7 +1121,7 @@ type LevelPlans = List<LevelPlan> where 1 <= it.size <= 3
 
 // Builds some levels and rebases them, and expects every byte that's written to be the model's.
 fn compare_with_model(plans: [LevelPlan], steps: [Step], may_lose_cells: Bool) {
-  scenarios.run(main, autostart: false, () => {
+  with_files([], () => {
     var model = Model {}
     write_file("sets", model.sets_text())
     for index, plan in plans {
@@ -1492,7 +1172,7 @@ type OldLevels = List<(SetsPlan, LevelPlan)> where 1 <= it.size <= 3
 
 // Builds each level with its own sets and syncs them, and expects every byte to be the model's.
 fn compare_sync(old_levels: OldLevels, sets: SetsPlan, plans: [RulePlan], skipped: [Tile]) {
-  scenarios.run(main, autostart: false, () => {
+  with_files([], () => {
     var current = Model.with_sets(sets), summary = ""
     rules = current.valid_rules(plans, skipped)
     for index, (old_sets, plan) in old_levels {
@@ -1560,7 +1240,7 @@ test "a long chain of flips agrees with the model" (links: [(Flip, u8); 8], cell
 
 test "what's printed for any level that was built builds the same file" (plan: LevelPlan)
     with scenarios {
-  scenarios.run(main, autostart: false, () => {
+  with_files([], () => {
     var model = Model {}
     write_file("sets", model.sets_text())
     write_file("layers", model.add_level("first.lvl", plan))
