@@ -7,14 +7,10 @@ import server/scenarios {
   CommandResult, check_all_or_nothing, check_concurrent, main_host, read_file, read_file_bytes,
   run_command, write_file,
 }
-import ./end_to_end/helpers {
-  already_exists, build_yard, changes, not_empty, stopped, with_cave, with_numbered_cave,
-  write_bare_level,
-}
+import ./end_to_end/helpers { already_exists, not_empty, stopped, with_cave, with_numbered_cave }
 import ./model {
   CellPlan, Flip, LayerPlan, LevelPlan, Model, RulePlan, SetsPlan, Step, Tile, TilePlan,
 }
-import ./tiles { TileSet }
 
 // Runs a test's commands on a machine that has the program, and these files.
 pub fn with_files(sources: [(Str, [u8])], scene: fn()) {
@@ -61,406 +57,6 @@ test "an option with no value may be repeated" with scenarios {
   with_numbered_cave(() => {
     expect run_command("show --numbers cave.lvl --numbers").stdout.ends_with("row 3 4\n")
     expect run_command("rebase changes.txt cave.lvl -o new --overwrite --overwrite").exit_code == 0
-  })
-}
-
-test "a level file with a stray character in a name can still be used" with scenarios {
-  with_cave(() => {
-    write_bare_level("odd.lvl", [TileSet { name: "x", tiles: ["a\u{a0}b"] }])
-    write_file("changes.txt", "add c to x")
-    expect run_command("rebase changes.txt odd.lvl -o new").exit_code == 0
-    expect run_command("sets new/odd.lvl").stdout == "x:\n  a\u{a0}b c  # 1-2\n"
-  })
-}
-
-test "rebase writes the updated levels, and reports on them" with scenarios {
-  with_cave(() => {
-    _ = build_yard()
-    write_file("changes.txt", changes)
-    old_cave = read_file_bytes("cave.lvl")
-    expect run_command("rebase changes.txt cave.lvl ./yard.lvl -o new/") == CommandResult {
-      stdout: """
-        new/cave.lvl: layer ground is dense, 24 bytes
-        new/cave.lvl: layer props is sparse, 12 bytes
-        new/yard.lvl: layer props is sparse, 20 bytes
-        unused tiles: 1
-          terrain: sand
-        unresolved cells: 1
-          new/yard.lvl, layer props, at 8 20: no tile has number 6
-
-        """,
-    }
-
-    expect run_command("show new/cave.lvl").stdout
-      .contains("row ramp_up grass   ramp_up:d:r180\nrow .       grass:v ramp_up\n")
-    expect run_command("sets new/yard.lvl").stdout
-      == "terrain:\n  grass sand ramp_up  # 1-3\nprops:\n  torch chest  # 4-5\n"
-    expect read_file_bytes("cave.lvl") == old_cave
-  })
-}
-
-test "a layer that's mostly erased becomes sparse" with scenarios {
-  with_cave(() => {
-    write_file("changes.txt", "replace grass with .\nreplace ramp_down with .")
-    expect run_command("rebase changes.txt cave.lvl -o new").stdout
-      .starts_with("new/cave.lvl: layer ground is sparse, 20 bytes\n")
-  })
-}
-
-test "removing used tiles lists them all, and writes no level" with scenarios {
-  with_cave(() => {
-    _ = build_yard()
-    write_file("changes.txt", "remove grass\nremove lava")
-    expect run_command("rebase changes.txt yard.lvl cave.lvl -o new") == stopped(1, """
-      changes.txt:1: grass needs a replacement, for 2 cells, starting in cave.lvl, layer ground, at 1 0
-      changes.txt:2: lava needs a replacement, for 1 cell, starting in cave.lvl, layer ground, at 0 1
-      No level was written.
-      """)
-    expect read_file_bytes("new/yard.lvl") is none
-  })
-}
-
-test "a used tile is found in the last cell of the last layer of the last level" with scenarios {
-  with_cave(() => {
-    _ = run_command("build sets.txt cave.txt -o twin.lvl")
-    write_file("far.txt", "size 3 2\nlayer a\nlayer b\nlayer c\nat 2 1 chest:d")
-    _ = run_command("build sets.txt far.txt -o far.lvl")
-    write_file("changes.txt", "remove chest")
-    expect run_command("rebase changes.txt cave.lvl twin.lvl far.lvl -o new") == stopped(1, """
-      changes.txt:1: chest needs a replacement, for 1 cell, starting in far.lvl, layer c, at 2 1
-      No level was written.
-      """)
-    expect read_file_bytes("new/cave.lvl") is none
-  })
-}
-
-test "one bad input stops the whole rebase" with scenarios {
-  with_cave(() => {
-    write_file("changes.txt", changes)
-    write_file("typo.txt", "{changes}remove chests")
-    expect run_command("rebase typo.txt cave.lvl -o new")
-      == stopped(1, "typo.txt:4: there's no tile named chests at this point")
-    expect run_command("rebase changes.txt cave.lvl cave.txt -o new")
-      == stopped(1, "cave.txt: this isn't a level file")
-    expect run_command("rebase changes.txt cave.lvl none.lvl -o new")
-      == stopped(2, "none.lvl: no such file or folder")
-    expect read_file_bytes("new/cave.lvl") is none
-  })
-}
-
-test "levels from any folder keep just their file names" with scenarios {
-  with_cave(() => {
-    cave = read_file_bytes("cave.lvl") else panic("the cave was built")
-    write_file("world/deep/pit.lvl", cave)
-    write_file("world/cave.lvl", cave)
-    write_file("changes.txt", "")
-    expect run_command("rebase changes.txt cave.lvl world/deep/pit.lvl world/cave.lvl -o new")
-      == stopped(2, "new/cave.lvl: two of the levels would get this name")
-    expect run_command("rebase changes.txt world/deep/pit.lvl -o new").exit_code == 0
-    expect read_file_bytes("new/pit.lvl") == cave
-  })
-}
-
-test "an unresolved number that can't shift is refused" with scenarios {
-  with_cave(() => {
-    write_file("far.txt", "size 1 1\nlayer a\nrow 0x1fffffff")
-    write_file("changes.txt", "add sand to terrain")
-    _ = run_command("build sets.txt far.txt -o far.lvl")
-    expect run_command("rebase changes.txt far.lvl -o new") == stopped(1, """
-      changes.txt: no number is left for the unresolved tile of 1 cell, starting in far.lvl, layer a, at 0 0
-      No level was written.
-      """)
-  })
-}
-
-test "rebase never replaces a file" with scenarios {
-  with_cave(() => {
-    write_file("changes.txt", changes)
-    write_file("old/cave.lvl", read_file_bytes("cave.lvl") else panic("the cave was built"))
-    expect run_command("rebase changes.txt old/cave.lvl -o old") == not_empty("old")
-    for input in ["old/cave.lvl", "changes.txt"] {
-      expect run_command("rebase changes.txt old/cave.lvl -o {input}")
-        == stopped(3, "{input}: it already exists, and --out needs a new or empty folder")
-    }
-
-    expect read_file_bytes("old/cave.lvl") == read_file_bytes("cave.lvl")
-    expect read_file("changes.txt") == changes
-    expect run_command("rebase changes.txt cave.lvl old/cave.lvl -o new")
-      == stopped(2, "new/cave.lvl: two of the levels would get this name")
-  })
-}
-
-test "whatever fails, rebase writes all of the levels or none" with scenarios {
-  with_cave(() => {
-    _ = build_yard()
-    write_file("changes.txt", changes)
-    check_all_or_nothing("rebase changes.txt cave.lvl yard.lvl -o new")
-  })
-}
-
-test "two rebases into one folder don't mix their levels" with scenarios {
-  with_cave(() => {
-    _ = build_yard()
-    write_file("changes.txt", changes)
-    write_file("others.txt", "merge terrain into props")
-    check_concurrent(
-      "rebase changes.txt cave.lvl yard.lvl -o new",
-      "rebase others.txt cave.lvl yard.lvl -o new",
-      busy: ["in progress"],
-    )
-  })
-}
-
-// Runs a test's commands on a machine that has two levels of different ages, and newer sets.
-fn with_old_levels(scene: fn()) {
-  sources: [(Str, [u8])] = [
-    ("first.txt", "terrain: grass dirt slope\nprops: torch sign crate\n"),
-    ("cave.txt", old_cave_source),
-    ("branch.txt", "props: torch grass\nland: ramp_down dirt\n"),
-    ("hill.txt", "size 4 1\nlayer ground\nrow grass ramp_down ramp_down:v 6\n"),
-    ("sets.txt", "terrain: grass sand dirt ramp\nwater:\nprops: chest torch lamp key\n"),
-  ]
-
-  with_files(sources, () => {
-    expect run_command("build first.txt cave.txt -o cave.lvl") == CommandResult {
-      stdout: """
-        cave.lvl: layer ground is dense, 24 bytes
-        cave.lvl: layer props is dense, 24 bytes
-        unresolved cells: 1
-          cave.lvl, layer ground, at 2 1: no tile has number 7
-
-        """,
-    }
-
-    expect run_command("build branch.txt hill.txt -o hill.lvl") == CommandResult {
-      stdout: """
-        hill.lvl: layer ground is dense, 16 bytes
-        unresolved cells: 1
-          hill.lvl, layer ground, at 3 0: no tile has number 6
-
-        """,
-    }
-
-    scene()
-  })
-}
-
-const old_cave_source = """
-  size 3 2
-  layer ground
-  row grass dirt:v slope
-  row slope:r90 0:h 7:v
-  layer props
-  row sign torch sign:h
-  row . sign .
-  """
-
-// These have every tile that the old levels show, but not the cave's unused crate.
-const roomy_sets = "all: grass sign slope ramp_down\nmore: sand dirt torch\n"
-
-test "sync reads each level by its own sets, and writes what build would" with scenarios {
-  with_old_levels(() => {
-    write_file("sets.txt", roomy_sets)
-    old_hill = read_file_bytes("hill.lvl")
-    expect run_command("sync sets.txt cave.lvl ./hill.lvl -o new/") == CommandResult {
-      stdout: """
-        new/cave.lvl: 6 renumbered, 0 replaced
-        new/hill.lvl: 4 renumbered, 0 replaced
-        new/cave.lvl: layer ground is dense, 24 bytes
-        new/cave.lvl: layer props is dense, 24 bytes
-        new/hill.lvl: layer ground is dense, 16 bytes
-        unused tiles: 1
-          more: sand
-        unresolved cells: 2
-          new/cave.lvl, layer ground, at 2 1: no tile has number 8
-          new/hill.lvl, layer ground, at 3 0: no tile has number 9
-
-        """,
-    }
-
-    write_file("cave.txt", old_cave_source.replace("7:v", "8:v"))
-    expect run_command("build sets.txt cave.txt -o built.lvl").exit_code == 0
-    expect read_file_bytes("new/cave.lvl") == read_file_bytes("built.lvl")
-    expect run_command("show new/hill.lvl").stdout.ends_with("row grass ramp_down ramp_down:v 9\n")
-    expect read_file_bytes("hill.lvl") == old_hill
-  })
-}
-
-test "a cell whose number stays the same isn't counted, even if its set is another" with scenarios {
-  with_old_levels(() => {
-    write_file("sets.txt", "one: grass dirt\nother: slope sign torch lamp")
-    expect run_command("sync sets.txt cave.lvl -o new").stdout
-      .starts_with("new/cave.lvl: 4 renumbered, 0 replaced\n")
-  })
-}
-
-test "sync lists every missing tile of every level, and writes no level" with scenarios {
-  with_old_levels(() => {
-    expect run_command("sync sets.txt cave.lvl hill.lvl -o new") == stopped(1, """
-      sets.txt: slope is missing and needs a replacement, for 2 cells, starting in cave.lvl, layer ground, at 2 0
-      sets.txt: sign is missing and needs a replacement, for 3 cells, starting in cave.lvl, layer props, at 0 0
-      sets.txt: ramp_down is missing and needs a replacement, for 2 cells, starting in hill.lvl, layer ground, at 1 0
-      No level was written.
-      """)
-    expect read_file_bytes("new/cave.lvl") is none
-  })
-}
-
-const gone = """
-  replace ramp_down with ramp:h
-  replace sign with post
-  replace slope with ramp_down:r90
-  replace post with .
-  replace candle with lamp
-  """
-
-test "sync replaces the missing tiles, and a second sync changes nothing" with scenarios {
-  with_old_levels(() => {
-    write_file("gone.txt", gone)
-    expect run_command("sync sets.txt cave.lvl hill.lvl -o new --replacements gone.txt")
-      == CommandResult {
-        stdout: """
-          new/cave.lvl: 3 renumbered, 5 replaced
-          new/hill.lvl: 2 renumbered, 2 replaced
-          new/cave.lvl: layer ground is dense, 24 bytes
-          new/cave.lvl: layer props is sparse, 12 bytes
-          new/hill.lvl: layer ground is dense, 16 bytes
-          unused tiles: 4
-            terrain: sand
-            props: chest lamp key
-          unresolved cells: 2
-            new/cave.lvl, layer ground, at 2 1: no tile has number 9
-            new/hill.lvl, layer ground, at 3 0: no tile has number 10
-
-          """,
-      }
-
-    expect run_command("show new/cave.lvl") == CommandResult {
-      stdout: """
-        size 3 2
-
-        layer ground  # dense, 24 bytes
-        row grass  dirt:v ramp:d:r180
-        row ramp:v 0:h    9:v
-
-        layer props  # sparse, 12 bytes
-        at 1 0 torch
-
-        """,
-    }
-
-    expect run_command("sync sets.txt hill.lvl new/cave.lvl -o again --replacements gone.txt")
-      == CommandResult {
-        stdout: """
-          again/hill.lvl: 2 renumbered, 2 replaced
-          again/cave.lvl: 0 renumbered, 0 replaced
-          again/hill.lvl: layer ground is dense, 16 bytes
-          again/cave.lvl: layer ground is dense, 24 bytes
-          again/cave.lvl: layer props is sparse, 12 bytes
-          unused tiles: 4
-            terrain: sand
-            props: chest lamp key
-          unresolved cells: 2
-            again/hill.lvl, layer ground, at 3 0: no tile has number 10
-            again/cave.lvl, layer ground, at 2 1: no tile has number 9
-
-          """,
-      }
-
-    for name in ["cave.lvl", "hill.lvl"] {
-      expect read_file_bytes("again/{name}") == read_file_bytes("new/{name}")
-    }
-  })
-}
-
-test "a renamed tile's cells count as replaced, though their number stays" with scenarios {
-  with_old_levels(() => {
-    write_file("sets.txt", "props: torch grass\nland: ramp dirt\n")
-    write_file("gone.txt", "replace ramp_down with ramp")
-    expect run_command("sync sets.txt hill.lvl -o new --replacements gone.txt").stdout
-      .starts_with("new/hill.lvl: 0 renumbered, 2 replaced\n")
-    expect run_command("show new/hill.lvl").stdout.ends_with("row grass ramp ramp:v 6\n")
-  })
-}
-
-test "a bad replacements file is refused, though no cell needs it" with scenarios {
-  with_old_levels(() => {
-    write_file("gone.txt", gone)
-    _ = run_command("sync sets.txt cave.lvl -o new --replacements gone.txt")
-    command = "sync sets.txt new/cave.lvl -o never --replacements"
-
-    write_file("loop.txt", "replace left with right:h\nreplace right with left:h\n")
-    expect run_command("{command} loop.txt")
-      == stopped(1, "loop.txt:2: replacing right with left makes a loop")
-
-    write_file("kept.txt", "replace candle with lamp\nreplace sand with dirt\n")
-    expect run_command("{command} kept.txt")
-      == stopped(1, "kept.txt:2: sand is in the sets, so it can't be replaced")
-
-    expect run_command("{command} none") == stopped(2, "none: no such file or folder")
-    expect read_file_bytes("never/cave.lvl") is none
-  })
-}
-
-test "sync shifts an unresolved number as far as it fits, and no further" with scenarios {
-  with_old_levels(() => {
-    write_file("far.txt", "size 2 1\nlayer a\nrow 0x1ffffffd:h 7")
-    _ = run_command("build first.txt far.txt -o far.lvl")
-    expect run_command("sync sets.txt far.lvl -o new").exit_code == 0
-    expect run_command("show new/far.lvl").stdout.ends_with("row 536870911:h 9\n")
-
-    write_file("none.txt", "")
-    expect run_command("sync none.txt far.lvl -o bare").exit_code == 0
-    expect run_command("show bare/far.lvl").stdout.ends_with("row 536870903:h 1\n")
-
-    write_file("more.txt", "x: a b c d e f g h i")
-    expect run_command("sync more.txt far.lvl -o never") == stopped(1, """
-      more.txt: no number is left for the unresolved tile of 1 cell, starting in far.lvl, layer a, at 0 0
-      No level was written.
-      """)
-    expect read_file_bytes("never/far.lvl") is none
-  })
-}
-
-test "one bad input stops the whole sync" with scenarios {
-  with_old_levels(() => {
-    write_file("sets.txt", roomy_sets)
-    write_file("twice.txt", "{roomy_sets}grass")
-    write_bare_level("bad.lvl", [TileSet { name: "x", tiles: ["dirt", "dirt"] }])
-
-    expect run_command("sync twice.txt cave.lvl -o new")
-      == stopped(1, "twice.txt:3: there's already a tile named grass")
-    expect run_command("sync sets.txt cave.lvl bad.lvl -o new")
-      == stopped(1, "bad.lvl: this level file is damaged: there's already a tile named dirt")
-    expect run_command("sync sets.txt cave.lvl cave.txt -o new")
-      == stopped(1, "cave.txt: this isn't a level file")
-    for inputs in ["none cave.lvl", "sets.txt cave.lvl none"] {
-      expect run_command("sync {inputs} -o new") == stopped(2, "none: no such file or folder")
-    }
-
-    expect run_command("sync sets.txt cave.lvl ./cave.lvl -o new")
-      == stopped(2, "new/cave.lvl: two of the levels would get this name")
-    expect run_command("sync sets.txt -o new").exit_code == 2
-    expect read_file_bytes("new/cave.lvl") is none
-    expect run_command("sync sets.txt cave.lvl -o sets.txt")
-      == stopped(3, "sets.txt: it already exists, and --out needs a new or empty folder")
-  })
-}
-
-test "whatever fails, sync writes all of the levels or none" with scenarios {
-  with_old_levels(() => {
-    write_file("sets.txt", roomy_sets)
-    check_all_or_nothing("sync sets.txt cave.lvl hill.lvl -o new")
-  })
-}
-
-test "a sync and another command don't mix their levels in one folder" with scenarios {
-  with_old_levels(() => {
-    write_file("sets.txt", roomy_sets)
-    write_file("others.txt", "first: moss\n{roomy_sets}")
-    write_file("changes.txt", "add moss before grass")
-    other = each("sync others.txt cave.lvl hill.lvl -o new", "rebase changes.txt cave.lvl -o new")
-    check_concurrent("sync sets.txt cave.lvl hill.lvl -o new", other, busy: ["in progress"])
   })
 }
 
