@@ -1,6 +1,7 @@
 #!/bin/sh
 # Runs README.md's example with the built program, $PROGRAM, on a real disk.
 set -eu
+. "$(dirname "$0")/helpers.sh"
 umask 022
 cp -R "$(dirname "$0")/../demo" demo
 
@@ -43,25 +44,17 @@ cmp direct/cave.lvl synced/cave.lvl
 # A refused rebase or sync leaves nothing behind.
 echo 'remove lava' > unsafe.txt
 before=$(ls -A)
-code=0
-"$PROGRAM" rebase unsafe.txt hill.lvl cave.lvl -o refused 2> /dev/null || code=$?
-[ "$code" = 1 ]
-code=0
-"$PROGRAM" sync demo/current.txt hill.lvl cave.lvl -o refused 2> /dev/null || code=$?
-[ "$code" = 1 ]
+exits 1 rebase unsafe.txt hill.lvl cave.lvl -o refused
+exits 1 sync demo/current.txt hill.lvl cave.lvl -o refused
 [ "$(ls -A)" = "$before" ]
 
 # An empty folder is filled, and a full one is left alone.
 mkdir empty
 "$PROGRAM" rebase demo/changes.txt cave.lvl -o empty > /dev/null
 cmp empty/cave.lvl updated/cave.lvl
-code=0
-"$PROGRAM" rebase demo/changes.txt cave.lvl -o . 2> /dev/null || code=$?
-[ "$code" = 3 ]
+exits 3 rebase demo/changes.txt cave.lvl -o .
 
 # A report that can't be written isn't taken for a success.
 if [ -c /dev/full ]; then
-  code=0
-  "$PROGRAM" report cave.lvl > /dev/full 2> /dev/null || code=$?
-  [ "$code" = 3 ]
+  exits 3 report cave.lvl > /dev/full
 fi

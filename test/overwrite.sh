@@ -1,41 +1,39 @@
 #!/bin/sh
 # Checks on a real disk that the built program, $PROGRAM, deletes only old levels with --overwrite.
 set -eu
+. "$(dirname "$0")/helpers.sh"
 cp -R "$(dirname "$0")/../demo" demo
 "$PROGRAM" build demo/sets.txt demo/hill.txt -o hill.lvl > /dev/null
 "$PROGRAM" build demo/sets.txt demo/cave.txt -o cave.lvl > /dev/null
 "$PROGRAM" rebase demo/changes.txt hill.lvl cave.lvl -o game --overwrite > /dev/null
 cp -R game original
 
-# Takes the exit code, some words of the message, and the rebase's operands.
-refused() {
-  expected=$1 words=$2
-  shift 2
-  code=0
-  "$PROGRAM" rebase "$@" --overwrite 2> message || code=$?
-  [ "$code" = "$expected" ] && grep -qF "$words" message || { cat message >&2; exit 1; }
-}
-
 # Each of these is named, and is still there afterward.
 for make in 'mkdir' 'mkfifo' 'ln -s hill.lvl' 'ln -s ../cave.lvl' 'ln demo/sets.txt'; do
   $make game/.odd
-  refused 3 game/.odd demo/changes.txt cave.lvl -o game > printed
+  exits 3 rebase demo/changes.txt cave.lvl -o game --overwrite > printed
+  said game/.odd
   [ ! -s printed ]
   rm -r game/.odd
 done
 
 ln -s game link
-refused 3 'already exists' demo/changes.txt cave.lvl -o link
-refused 3 'already exists' demo/changes.txt cave.lvl -o link/
-(cd game && "$PROGRAM" rebase ../demo/changes.txt ../cave.lvl -o . --overwrite 2> /dev/null) ||
-  [ $? = 3 ]
+exits 3 rebase demo/changes.txt cave.lvl -o link --overwrite
+said 'already exists'
+exits 3 rebase demo/changes.txt cave.lvl -o link/ --overwrite
+said 'already exists'
+(cd game && exits 3 rebase ../demo/changes.txt ../cave.lvl -o . --overwrite)
 
 # An input in the folder is kept, however it's reached, and so is the report.
-refused 2 'one of the inputs' /dev/null link/cave.lvl -o game
-refused 2 'one of the inputs' /dev/null /dev/stdin -o game < game/cave.lvl
-refused 2 'the report' demo/changes.txt cave.lvl -o game > game/report.lvl
+exits 2 rebase /dev/null link/cave.lvl -o game --overwrite
+said 'one of the inputs'
+exits 2 rebase /dev/null /dev/stdin -o game --overwrite < game/cave.lvl
+said 'one of the inputs'
+exits 2 rebase demo/changes.txt cave.lvl -o game --overwrite > game/report.lvl
+said 'the report'
 rm game/report.lvl
-refused 3 game/report.txt demo/changes.txt cave.lvl -o game > game/report.txt
+exits 3 rebase demo/changes.txt cave.lvl -o game --overwrite > game/report.txt
+said game/report.txt
 "$PROGRAM" rebase demo/changes.txt cave.lvl -o game --overwrite 2> message | sort > game/report.txt
 grep -qF game/report.txt message
 rm game/report.txt
@@ -72,8 +70,7 @@ for delay in $(seq 0 39); do
   cp -R many game
   notes=$([ $((delay % 2)) = 0 ] && echo "$PWD/game/notes.txt" || echo notes.txt)
   (cd game && sleep "$(printf 0.%03d $((delay * 2)))" && echo notes > "$notes") 2> /dev/null &
-  code=0
-  "$PROGRAM" rebase demo/changes.txt many/* -o game --overwrite > /dev/null 2>&1 || code=$?
+  run rebase demo/changes.txt many/* -o game --overwrite > /dev/null
   if wait $!; then [ "$(cat game/notes.txt)" = notes ]; fi
   case $code in
     0) diff -r -x notes.txt updated game ;;

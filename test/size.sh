@@ -2,6 +2,7 @@
 # Runs each command of the built program, $PROGRAM, on a large game: 50,000 tiles, 2,000 changes, a
 # dense level of 4 million cells, and a sparse one with the largest grid that the format allows.
 set -eu
+. "$(dirname "$0")/helpers.sh"
 
 timed() {
   start=$(date +%s)
@@ -65,7 +66,5 @@ timed rebase changes dense.lvl sparse.lvl -o crowded --overwrite
 diff -r new crowded
 
 # Without the replacements, each of the 50,000 tiles gets a line.
-code=0
-"$PROGRAM" sync current dense.lvl -o refused 2> out || code=$?
-[ "$code" = 1 ]
-[ "$(grep -c 'needs a replacement, for 80 cells' out)" = 50000 ]
+exits 1 sync current dense.lvl -o refused
+[ "$(printf '%s\n' "$message" | grep -c 'needs a replacement, for 80 cells')" = 50000 ]
