@@ -54,7 +54,9 @@ mkdir empty
 cmp empty/cave.lvl updated/cave.lvl
 exits 3 rebase demo/changes.txt cave.lvl -o .
 
-# A report that can't be written isn't taken for a success.
+# A report that can't be written isn't taken for a success, though the levels are there by then.
 if [ -c /dev/full ]; then
   exits 3 report cave.lvl > /dev/full
+  exits 3 rebase demo/changes.txt cave.lvl -o unreported > /dev/full
+  cmp unreported/cave.lvl updated/cave.lvl
 fi

@@ -22,7 +22,11 @@ exits 3 rebase demo/changes.txt cave.lvl -o link --overwrite
 said 'already exists'
 exits 3 rebase demo/changes.txt cave.lvl -o link/ --overwrite
 said 'already exists'
-(cd game && exits 3 rebase ../demo/changes.txt ../cave.lvl -o . --overwrite)
+
+# It's refused from inside FOLDER, however that's named.
+for out in . ../game "$PWD/game"; do
+  (cd game && exits 3 rebase ../demo/changes.txt ../cave.lvl -o "$out" --overwrite)
+done
 
 # An input in the folder is kept, however it's reached, and so is the report.
 exits 2 rebase /dev/null link/cave.lvl -o game --overwrite

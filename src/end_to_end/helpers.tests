@@ -71,3 +71,7 @@ pub const already_exists = "it already exists, and --out needs a new or empty fo
 pub fn not_empty(out: Str) -> CommandResult {
   stopped(3, "{out}: {already_exists}: use --overwrite to replace the levels in it")
 }
+
+pub fn sets_differ(name: Str, first: Str) -> CommandResult {
+  stopped(1, "{name}: its tile sets aren't the same as those of {first}: use `sync` to update both")
+}

@@ -168,6 +168,18 @@ test "--overwrite keeps a folder that it can't list" with scenarios {
   })
 }
 
+test "--overwrite deletes a level that's write-protected, which build wouldn't" with scenarios {
+  with_game(() => {
+    file_details.chmod("game/stale.lvl", 0o444)
+    expect_refusal(
+      "build sets.txt hill.txt -o game/stale.lvl",
+      stopped(3, "game/stale.lvl: access is denied"),
+    )
+    expect run_command(overwrite_game).exit_code == 0
+    expect io.list_names("game") == ["cave.lvl", "hill.lvl"]
+  })
+}
+
 type OldName = hill | cave | other | hidden
 
 // A file's contents are the first bytes of the signature, and then any others.
@@ -279,6 +291,21 @@ test "a text file in FOLDER is refused as one, even if it's an input" with scena
       "rebase game/changes.txt game/hill.lvl -o game --overwrite",
       kept_file("changes.txt"),
     )
+  })
+}
+
+test "a control character in a level's file name is refused after all else" with scenarios {
+  with_game(() => {
+    name = "a{each("\u{1}", "\u{1f}", "\u{7f}", "\u{9f}")}.lvl"
+    write_file(name, read_file_bytes("cave.lvl") else panic("the cave was built"))
+    command = "{rebase_both} {name}"
+    why = "a level's file name contains a control character"
+    expect_refusal("{command} -o new", stopped(3, "new: {why}"))
+    expect_refusal("{command} -o game --overwrite", stopped(3, "game: {why}"))
+
+    expect_refusal("{command} -o game", not_empty("game"))
+    file_details.chmod("game", 0o555)
+    expect_refusal("{command} -o game --overwrite", kept("it's write-protected"))
   })
 }
 

@@ -1,8 +1,8 @@
 // The command `report`, and the levels that it and `rebase` take together.
 
-import server/scenarios { CommandResult, read_file_bytes, run_command, write_file }
+import server/scenarios { read_file_bytes, run_command, write_file }
 import ../tiles { TileSet }
-import ./helpers { build_yard, stopped, with_cave, write_bare_level }
+import ./helpers { build_yard, sets_differ, stopped, with_cave, write_bare_level }
 
 test "a tile is unused only if none of the levels has it" with scenarios {
   with_cave(() => {
@@ -34,10 +34,6 @@ const other_sets: List<Text> = [
   // One more set, with no tiles.
   "terrain: grass ramp_up ramp_down lava\nprops: torch chest\nspare:",
 ]
-
-fn sets_differ(name: Str, first: Str) -> CommandResult {
-  stopped(1, "{name}: its tile sets aren't the same as those of {first}: use `sync` to update both")
-}
 
 test "levels with different sets aren't mixed" with scenarios {
   with_cave(() => {

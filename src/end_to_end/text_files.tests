@@ -3,7 +3,20 @@
 import io
 import server/scenarios { CommandResult, read_file_bytes, run_command, write_file }
 import ../main { with_files }
-import ./helpers { stopped, with_numbered_cave }
+import ./helpers { stopped, with_cave, with_numbered_cave }
+
+// ## Line breaks
+
+test "a lone CR or a form feed is accepted only at either end of a line" with scenarios {
+  with_cave(() => {
+    mark = each("\r", "\u{c}")
+    write_file("ends.txt", "{mark}size 1 1{mark} \nlayer a{mark}")
+    expect run_command("build sets.txt ends.txt -o new.lvl").exit_code == 0
+    write_file("inside.txt", "size 1 1{mark}layer a")
+    expect run_command("build sets.txt inside.txt -o new.lvl").stderr
+      .starts_with("inside.txt:1: there's a line break")
+  })
+}
 
 // ## Comments
 
