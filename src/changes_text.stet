@@ -25,7 +25,7 @@ pub fn apply(text: Str, catalog: Catalog) -> Outcome {
 
   lines = all_lines(text)
   var editor = Editor(catalog), last_line = 1
-  spec var history = History { stages: [stage_of(editor)] }
+  spec var history = History { snapshots: [snapshot_of(editor)] }
   for index, line in lines {
     // However far the list has got, each old tile's cells lead to a tile that's there, or to none.
     invariant all_have_a_picture(catalog.names, editor.removals, editor.sets)
@@ -34,7 +34,7 @@ pub fn apply(text: Str, catalog: Catalog) -> Outcome {
     last_line = line.number
     spec before = editor
     make_change(edit editor, line)
-    spec history = History { stages: history.stages + [stage_of(editor)] }
+    spec history = History { snapshots: history.snapshots + [snapshot_of(editor)] }
     proof pictures_remain(catalog.names, before.removals, editor.removals, before.sets, editor.sets)
   }
 
@@ -49,7 +49,7 @@ pub fn apply(text: Str, catalog: Catalog) -> Outcome {
 fn make_change(edit editor: Editor, line: Line) {
   proved require editor.is_sound()
   claim succeeds == (parse_change(line) returns asked and is_allowed(asked, old editor.sets))
-  claim if succeeds { is_step(line, stage_of(old editor), stage_of(editor)) }
+  claim if succeeds { is_step(line, snapshot_of(old editor), snapshot_of(editor)) }
 
   claim if succeeds { editor.is_sound() }
   claim if succeeds {
@@ -123,13 +123,15 @@ fn parse_replacement(line: Line, word: Str) -> Replacement {
 // ## The terms of the claims
 
 // Where things stand between two lines.
-spec data Stage { sets: List<TileSet>, removals: List<Removal> }
+spec data Snapshot { sets: List<TileSet>, removals: List<Removal> }
 
-spec fn stage_of(editor: Editor) -> Stage { Stage { sets: editor.sets, removals: editor.removals } }
+spec fn snapshot_of(editor: Editor) -> Snapshot {
+  Snapshot { sets: editor.sets, removals: editor.removals }
+}
 
-spec data History { stages: List<Stage> }
+spec data History { snapshots: List<Snapshot> }
 
-// Whether each line leads from one stage to the next, from `start` to these sets and removals.
+// Whether each line leads from one snapshot to the next, from `start` to these sets and removals.
 spec fn History.follows(
   self,
   lines: [Line],
@@ -137,13 +139,13 @@ spec fn History.follows(
   sets: [TileSet],
   removals: [Removal],
 ) -> Bool {
-  @stages.size == lines.size + 1
-    and @stages[0] == Stage { sets: start, removals: [] }
-    and @stages[lines.size] == Stage { sets, removals }
-    and every index, line in lines { is_step(line, @stages[index], @stages[index + 1]) }
+  @snapshots.size == lines.size + 1
+    and @snapshots[0] == Snapshot { sets: start, removals: [] }
+    and @snapshots[lines.size] == Snapshot { sets, removals }
+    and every index, line in lines { is_step(line, @snapshots[index], @snapshots[index + 1]) }
 }
 
-spec fn is_step(line: Line, before: Stage, after: Stage) -> Bool {
+spec fn is_step(line: Line, before: Snapshot, after: Snapshot) -> Bool {
   opaque
   parse_change(line) returns asked
     and is_allowed(asked, before.sets)

@@ -7,13 +7,13 @@ import ./level_file
 pub data Kept { name: Text, why: Text }
 
 pub fn require_only_levels(folder: io.Folder) {
-  claim if succeeds { holds_only_levels(folder) }
+  claim if succeeds { overwrite_may_delete_all(folder) }
 
   for name in folder.list_names() { require_deletable(folder, name) }
 }
 
 pub fn require_deletable(folder: io.Folder, name: Str) {
-  claim if succeeds { is_at_most_a_level(folder, name) }
+  claim if succeeds { overwrite_may_delete(folder, name) }
 
   verdict = why_kept(folder, name) catch e { fail Kept { name, why: unreadable(e) } }
   if verdict is some(why) { fail Kept { name, why } }
@@ -22,7 +22,7 @@ pub fn require_deletable(folder: io.Folder, name: Str) {
 // Says why a folder's entry may not be deleted. Returns none if it may be, or if it has just gone.
 // A failure says nothing about the entry, which may well be a level.
 pub fn why_kept(folder: io.Folder, name: Str) -> Text? {
-  claim if succeeds and result is none { is_at_most_a_level(folder, name) }
+  claim if succeeds and result is none { overwrite_may_delete(folder, name) }
 
   {
     stat = try folder.stat(name)
@@ -50,16 +50,16 @@ pub fn passes_as_level(file: io.File, may_be_empty: Bool) -> Bool {
 // ## The terms of the claims
 
 // Whether each name in the folder's latest listing has been found to be safe to delete.
-spec fn holds_only_levels(folder: io.Folder) -> Bool {
+spec fn overwrite_may_delete_all(folder: io.Folder) -> Bool {
   last io.Folder.list_names(listed, path) returned names
     and listed.name == folder.name
     and path == ""
-    and every name in names { is_at_most_a_level(folder, name) }
+    and every name in names { overwrite_may_delete(folder, name) }
 }
 
 // Whether the system has said that nothing is there, or else that it's a regular file, and what's
 // been read of it shows that it's an empty .lvl file or begins as a level does.
-pub spec fn is_at_most_a_level(folder: io.Folder, name: Str) -> Bool {
+pub spec fn overwrite_may_delete(folder: io.Folder, name: Str) -> Bool {
   path = folder.name_of(name)
   (any io.Folder.stat(above, at) returned none { above.name_of(at) == path })
     or (any io.Folder.stat(above, at) failed e {

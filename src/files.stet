@@ -8,11 +8,10 @@ import system { Fs }
 import unix { FileControl }
 import ./deleting
 import ./game { Game }
-import ./level { Level }
+import ./level { Level, NamedLevel }
 import ./level_file
 import ./lines { Mistake }
 import ./permissions
-import ./report { NamedLevel }
 import ./stage { Stage }
 
 pub table Reason | exit_code: u8 {
@@ -96,7 +95,7 @@ pub fn save_level(level: Level, out: cli.File, sources: [cli.File]) {
       and every source in sources { io.is_same_file(source.path(), path) returned false }
   }
 
-  claim before io.save(path, _, _) { holds_at_most_a_level(path) }
+  claim before io.save(path, _, _) { build_may_replace(path) }
   claim io.save.calls.size <= 1
   claim if succeeds { io.save returned _ }
 
@@ -299,7 +298,7 @@ spec fn is_loaded(file: cli.File, named: NamedLevel) -> Bool {
 
 // Whether the system has said that no regular file is there, or else what's been read of it shows
 // that it's empty or begins as a level does.
-spec fn holds_at_most_a_level(path: Path) -> Bool {
+spec fn build_may_replace(path: Path) -> Bool {
   last io.stat(path) returned found
     and if found is some(stat) and stat.kind is :file {
       every contents: List<u8> {

@@ -1,8 +1,8 @@
 // The levels that one command works on. They share one numbering, so they have the same sets.
 
 import ./cell { max_number }
+import ./level { NamedLevel }
 import ./renumbering { Renumbering }
-import ./report { NamedLevel }
 import ./tiles { Catalog, CatalogError, are_distinct }
 
 pub type Game { pub readonly catalog: Catalog, pub readonly levels: List<NamedLevel> }

@@ -47,6 +47,9 @@ pub fn Layer.fits(self, grid: Grid) -> Bool { @cells.all(placed => placed.positi
 pub data Level { sets: List<TileSet>, grid: Grid, layers: List<Layer> }
   where layers.all(layer => layer.fits(grid))
 
+// A level, and the name of its file as the user should see it.
+pub data NamedLevel { name: Text, level: Level }
+
 // Returns every cell of a layer, including the empty ones.
 pub fn Layer.spread(self, grid: Grid) -> List<Cell> {
   require @fits(grid)

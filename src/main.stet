@@ -6,9 +6,10 @@ import ./changes_text
 import ./files { Failure }
 import ./game { Game, GameError }
 import ./layers_text
+import ./level { NamedLevel }
 import ./renumbering { Renumbering }
 import ./replacements { Replacements }
-import ./report { NamedLevel }
+import ./report
 import ./sets_text
 import ./syncing
 
@@ -220,7 +221,7 @@ fn sync(options: Sync) {
   synced = syncing.sync(levels, replacements, new_names, options.sets.text()) catch e {
     fail match e {
       GameError(problem) => files.refusal(problem.message())
-      syncing.Blocked(blocked) => blocked_by(blocked.obstacles)
+      syncing.CannotSync(blocked) => blocked_by(blocked.obstacles)
     }
   }
 

@@ -1,15 +1,12 @@
 // What a designer is told about levels that share a catalog.
 
 import ./cell { number_of }
-import ./level { Layer, Level, Placed }
+import ./level { Layer, NamedLevel, Placed }
 import ./level_file
 import ./orientation { Point }
 import ./renumbering { Obstacle, Renumbering }
 import ./sight { seen }
 import ./tiles { Catalog, Name, TileSet }
-
-// A level, and the name of its file as the user should see it.
-pub data NamedLevel { name: Text, level: Level }
 
 // Returns a line for each layer, with the form that it's stored in.
 pub fn storage(named: NamedLevel) -> Text {
@@ -137,16 +134,16 @@ fn list_in_layer(edit lines: Text, named: NamedLevel, layer: Layer, catalog: Cat
 }
 
 // The cells of one level that have the same obstacle.
-type Blocked { first_location: Text, count: Int = 0 }
+type BlockedCells { first_location: Text, count: Int = 0 }
 
 // Returns a line for each reason that a level can't be rewritten. `source` names the file that
 // the new sets came from.
 pub fn obstacles(named: NamedLevel, renumbering: Renumbering, source: Str) -> List<Text> {
-  var found = Map<Obstacle, Blocked>()
+  var found = Map<Obstacle, BlockedCells>()
   for layer in named.level.layers {
     for placed in layer.cells {
       _ = renumbering.rewrite_cell(placed.cell) catch obstacle {
-        edit blocked = found.get_or_insert_by(obstacle, () => Blocked {
+        edit blocked = found.get_or_insert_by(obstacle, () => BlockedCells {
           first_location: location(named, layer, placed),
         })
 

@@ -125,7 +125,7 @@ pub fn Stage.fill(self, entries: [Entry]) -> Bool {
     return false
   }
 
-  @sync()
+  @make_durable()
   true
 }
 
@@ -154,7 +154,7 @@ pub fn Stage.replace(self, entries: [Entry]) {
     fail e
   }
 
-  @sync()
+  @make_durable()
 }
 
 // The permissions come before the levels, so that those get what any new file in `--out` would.
@@ -181,7 +181,7 @@ fn Stage.write(self, entries: [Entry]) {
   rename_new(@folder.handle, draft, @folder.handle, spare)
 
   // The old folder will be moved to the stage, so a power cut mustn't take that away.
-  @sync()
+  @make_durable()
 }
 
 fn Stage.swap(self) {
@@ -210,7 +210,7 @@ fn Stage.require_harmless_swap(self, entries: [Entry], wanted: Permissions) {
 }
 
 // Makes a change of folders durable, where the disk and the user's rights allow that.
-fn Stage.sync(self) {
+fn Stage.make_durable(self) {
   io.sync_parent(@out.path())
   @folder.sync()
 }
@@ -233,7 +233,7 @@ pub fn Stage.clear(self) {
   if names.is_empty() { return }
 
   // A power cut mustn't bring back a folder that has been emptied.
-  @sync()
+  @make_durable()
   @folder.make_folders(taken, mode: 0o700)
   old_folders = names.filter(name => name != taken)
   for name in old_folders { @take_entries(name) }
@@ -276,7 +276,7 @@ fn Stage.settle(self) {
 
 fn remove_if_level(folder: io.Folder, name: Str) -> Bool {
   claim never uses files except [files.read, io.Folder.remove]
-  claim before io.Folder.remove(above, removed, _) { deleting.is_at_most_a_level(above, removed) }
+  claim before io.Folder.remove(above, removed, _) { deleting.overwrite_may_delete(above, removed) }
 
   if deleting.why_kept(folder, name) is not none { return false }
   folder.remove(name, durable: false)
@@ -311,7 +311,7 @@ fn Stage.put_back(self, from: io.Folder, name: Str) {
 // Clears the stage and removes it. It fails only if more than levels may have been left there.
 pub fn Stage.close(self) {
   @clear() catch e {
-    if not @holds_only_levels() {
+    if not @has_nothing_to_keep() {
       hidden = system.decode_file_name(@name)
       fail Refusal { why: "some of what was in it is left in {hidden}, beside it: {e.reason}" }
     }
@@ -326,7 +326,7 @@ fn Stage.unlock(self) {
   _ = FileControl.remove_folder_in(@parent, @name)
 }
 
-fn Stage.holds_only_levels(self) -> Bool {
+fn Stage.has_nothing_to_keep(self) -> Bool {
   {
     for name in @subfolders().filter(name => name != draft) {
       if name.ends_with(aside) { return false }

@@ -5,11 +5,11 @@ import ./cell { Cell, max_number, number_of }
 import ./edits { Removal }
 import ./game { Game, own_catalog }
 import ./intent { has_tile }
-import ./level { Level, cell_at }
+import ./level { Level, NamedLevel, cell_at }
 import ./orientation { Point }
 import ./renumbering { Renumbering }
 import ./replacements { Replacements }
-import ./report { NamedLevel }
+import ./report
 import ./sight { Sight, after_removal, seen, wanted, wanted_in_two_parts }
 import ./tiles { Catalog, Name }
 
@@ -31,7 +31,7 @@ pub fn Synced.summary(self) -> Text {
 }
 
 // A line for each reason that some cells can't be synced.
-pub data Blocked { obstacles: List<Text> }
+pub data CannotSync { obstacles: List<Text> }
 
 // Rewrites all of the levels and gives them new names. `sets_name` is for the messages.
 pub fn sync(
@@ -66,7 +66,7 @@ pub fn sync(
       }
     }
 
-    (level, tally) = sync_level(named, replacements, sets_name) catch Blocked(blocked) {
+    (level, tally) = sync_level(named, replacements, sets_name) catch CannotSync(blocked) {
       // Every level is tried, so that the designer hears of all the obstacles at once.
       obstacles.extend(blocked.obstacles)
       continue
@@ -76,7 +76,7 @@ pub fn sync(
     tallies.push(tally)
   }
 
-  if updated.size < levels.size { fail Blocked { obstacles } }
+  if updated.size < levels.size { fail CannotSync { obstacles } }
   Synced { game: Game(updated), tallies }
 }
 
@@ -92,7 +92,7 @@ fn sync_level(named: NamedLevel, replacements: Replacements, sets_name: Str) -> 
 
   renumbering = renumbering_for(own_catalog(named), replacements)
   (renumbering.rewrite_level(named.level), tally_of(named.level, renumbering)) catch _ {
-    fail Blocked { obstacles: report.obstacles(named, renumbering, sets_name) }
+    fail CannotSync { obstacles: report.obstacles(named, renumbering, sets_name) }
   }
 }
 
