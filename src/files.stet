@@ -1,89 +1,16 @@
-// Reads and writes the user's files, and says which file a failure is about.
+// Writes the user's files, and says which file a failure is about.
 
 import cli
 import file_details
-import file_trees
 import io
 import system { Fs }
 import unix { FileControl }
 import ./deleting
-import ./game { Game }
+import ./failure { Failure }
 import ./level { Level, NamedLevel }
 import ./level_file
-import ./lines { Mistake }
 import ./permissions
 import ./stage { Stage }
-
-pub table Reason | exit_code: u8 {
-  refused        | 1
-  usage          | 2
-  read_failed    | 2
-  write_failed   | 3
-}
-
-// Why a command stopped. The message may have several lines.
-pub data Failure { reason: Reason, message: Text }
-
-pub fn refusal(message: Str) -> Failure { Failure { reason: :refused, message } }
-
-fn read_input(file: cli.File) -> List<u8> {
-  {
-    if is_leftover(file.path()) {
-      message = "{file.text()}: this is part of an unfinished save, so copy it elsewhere first"
-      fail Failure { reason: :read_failed, message }
-    }
-
-    io.read(file.path())
-  } catch io.Error(e) {
-    fail Failure { reason: :read_failed, message: "{file.text()}: {e.reason}" }
-  }
-}
-
-// Whether a file is part of a save that hasn't finished, under any name that leads to it.
-fn is_leftover(path: Path) -> Bool {
-  // A pipe has no real path, and reading a missing file will say that it's missing.
-  real_path = io.real_path(path) catch io.Error { reason: :missing, .. } { return false }
-  real_path.split('/').any(name => file_trees.is_unfinished(name))
-}
-
-// Reads a text file, and returns what `parse` makes of it.
-pub fn parse_text<T: Owned>(file: cli.File, parse: fn(Str) -> T fails Mistake) -> T {
-  text = read_input(file).into_text() else fail refusal("{file.text()}: this isn't UTF-8 text")
-  parse(text) catch mistake {
-    fail refusal("{file.text()}:{mistake.line}: {mistake.message}")
-  }
-}
-
-fn load_level(file: cli.File) -> NamedLevel {
-  claim if succeeds { is_loaded(file, result) }
-
-  contents = read_input(file)
-  level = level_file.decode(contents) catch damage {
-    fail refusal("{file.text()}: {damage.message}")
-  }
-
-  NamedLevel { name: file.text(), level }
-}
-
-pub fn load_levels(level_files: [cli.File]) -> List<NamedLevel> {
-  claim if succeeds {
-    result.size == level_files.size
-      and every index, file in level_files { is_loaded(file, result[index]) }
-  }
-
-  level_files.map(file => load_level(file))
-}
-
-pub fn load_game(level_files: [cli.File]) -> Game {
-  require not level_files.is_empty()
-  claim if succeeds {
-    result.levels.size == level_files.size
-      and every index, file in level_files { is_loaded(file, result.levels[index]) }
-  }
-
-  levels = load_levels(level_files)
-  Game(levels) catch problem { fail refusal(problem.message()) }
-}
 
 // Saves a level whole or not at all, unless that would overwrite one of its sources, mix it with
 // the report, or replace anything but a level.
@@ -279,22 +206,7 @@ pub fn name_in(folder: cli.File, level_name: Str) -> Text {
 
 fn file_name(path: Str) -> Str { path.cut_last('/').1 else path }
 
-pub fn print(text: Str) {
-  claim if succeeds { io.printed() == text.bytes }
-
-  io.with_stdout(add => add(text)) catch e {
-    fail Failure { reason: :write_failed, message: "the output is incomplete: {e.reason}" }
-  }
-}
-
 // ## The terms of the claims
-
-// Whether a level is what was read from this file, under the file's name.
-spec fn is_loaded(file: cli.File, named: NamedLevel) -> Bool {
-  named.name == file.text() and any io.read(path, _) returned contents {
-    path == file.path() and level_file.decode(contents) returns level and level == named.level
-  }
-}
 
 // Whether the system has said that no regular file is there, or else what's been read of it shows
 // that it's empty or begins as a level does.

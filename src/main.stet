@@ -3,10 +3,13 @@
 import cli
 import io
 import ./changes_text
-import ./files { Failure }
+import ./failure { Failure, bad_input }
+import ./files
 import ./game { Game, GameError }
+import ./inputs
 import ./layers_text
 import ./level { NamedLevel }
+import ./printing { print }
 import ./renumbering { Renumbering }
 import ./replacements { Replacements }
 import ./report
@@ -17,7 +20,7 @@ import ./syncing
 claim never uses files except [files.read, files.save_level, files.save_levels]
 
 // A save clears away what a killed one left, so no input may come from there.
-claim before io.read(path, _) { files.is_leftover(path) returned false }
+claim before io.read(path, _) { inputs.is_leftover(path) returned false }
 
 // Stores layered tile maps in binary, and renumbers their cells when the tile sets change.
 type Command =
@@ -85,16 +88,16 @@ fn build(options: Build) {
       and levels.size == 1
       and levels[0].level == saved
       and catalog.sets == saved.sets
-      and last files.print(printed) returned _
+      and last print(printed) returned _
       and printed == text
   }
 
-  catalog = files.parse_text(options.sets, text => sets_text.parse(text))
-  level = files.parse_text(options.layers, text => layers_text.parse(text, catalog))
+  catalog = inputs.parse_text(options.sets, text => sets_text.parse(text))
+  level = inputs.parse_text(options.layers, text => layers_text.parse(text, catalog))
   files.save_level(level, options.out, [options.sets, options.layers])
   named = NamedLevel { name: options.out.text(), level }
-  files.print(report.storage(named))
-  files.print(report.unresolved_cells([named], catalog))
+  print(report.storage(named))
+  print(report.unresolved_cells([named], catalog))
 }
 
 fn rebase(options: Rebase) {
@@ -107,7 +110,7 @@ fn rebase(options: Rebase) {
 
   // The levels that were loaded are rewritten by what the change list made of their own sets.
   claim before Game.rebased(game, renumbering, _) {
-    last files.load_game(given) returned loaded
+    last inputs.load_game(given) returned loaded
       and identical(given, options.levels)
       and game.levels == loaded.levels
       and last changes_text.apply(_, catalog) returned outcome
@@ -144,8 +147,8 @@ fn rebase(options: Rebase) {
   new_names = options.levels.map(file => files.name_in(options.out, file.text()))
   require_distinct(new_names)
 
-  game = files.load_game(options.levels)
-  outcome = files.parse_text(options.changes, text => changes_text.apply(text, game.catalog))
+  game = inputs.load_game(options.levels)
+  outcome = inputs.parse_text(options.changes, text => changes_text.apply(text, game.catalog))
   renumbering = Renumbering(game.catalog, outcome.catalog, outcome.removals)
   updated = game.rebased(renumbering, new_names) else {
     // Every level is tried, so that the designer hears of all the obstacles at once.
@@ -168,7 +171,7 @@ fn sync(options: Sync) {
 
   // The levels that were loaded are synced to those sets, by those rules or by none.
   claim before syncing.sync(levels, replacements, _, _) {
-    last files.load_levels(given) returned loaded
+    last inputs.load_levels(given) returned loaded
       and identical(given, options.levels)
       and levels == loaded
       and last sets_text.parse returned catalog
@@ -210,17 +213,17 @@ fn sync(options: Sync) {
   new_names = options.levels.map(file => files.name_in(options.out, file.text()))
   require_distinct(new_names)
 
-  levels = files.load_levels(options.levels)
-  catalog = files.parse_text(options.sets, text => sets_text.parse(text))
+  levels = inputs.load_levels(options.levels)
+  catalog = inputs.parse_text(options.sets, text => sets_text.parse(text))
   replacements = match options.replacements {
     some(file) =>
-      files.parse_text(file, text => Replacements(catalog, changes_text.parse_rules(text)))
+      inputs.parse_text(file, text => Replacements(catalog, changes_text.parse_rules(text)))
     none => Replacements.empty(catalog)
   }
 
   synced = syncing.sync(levels, replacements, new_names, options.sets.text()) catch e {
     fail match e {
-      GameError(problem) => files.refusal(problem.message())
+      GameError(problem) => bad_input(problem.message())
       syncing.CannotSync(blocked) => blocked_by(blocked.obstacles)
     }
   }
@@ -228,12 +231,12 @@ fn sync(options: Sync) {
   var inputs = [options.sets] + options.levels
   if options.replacements is some(file) { inputs.push(file) }
   files.save_levels(synced.game.levels, options.out, options.overwrite, inputs)
-  files.print(synced.summary())
+  print(synced.summary())
   print_report(synced.game)
 }
 
 fn blocked_by(obstacles: [Text]) -> Failure {
-  files.refusal("{obstacles.join("\n")}\nNo level was written.")
+  bad_input("{obstacles.join("\n")}\nNo level was written.")
 }
 
 fn require_distinct(paths: [Text]) {
@@ -248,34 +251,32 @@ fn require_distinct(paths: [Text]) {
 }
 
 fn show(options: Show) {
-  game = files.load_game([options.level])
+  game = inputs.load_game([options.level])
   notation: layers_text.Notation = if options.numbers { :numbers } else { :names }
-  files.print(layers_text.format(game.levels[0].level, game.catalog, notation))
+  print(layers_text.format(game.levels[0].level, game.catalog, notation))
 }
 
 fn report_on(level_files: LevelFiles) {
   // A tile would seem unused if a level were left out.
   claim if succeeds { print_report returned _ }
   claim before print_report(game) {
-    last files.load_game(given) returned loaded
+    last inputs.load_game(given) returned loaded
       and identical(given, level_files)
       and game.levels == loaded.levels
   }
 
-  print_report(files.load_game(level_files))
+  print_report(inputs.load_game(level_files))
 }
 
 fn print_report(game: Game) {
   claim if succeeds {
-    (any files.print(text) returned _ { text == report.unused_report(game.levels, game.catalog) })
-      and any files.print(text) returned _ {
-        text == report.unresolved_report(game.levels, game.catalog)
-      }
+    (any print(text) returned _ { text == report.unused_report(game.levels, game.catalog) })
+      and any print(text) returned _ { text == report.unresolved_report(game.levels, game.catalog) }
   }
 
-  for named in game.levels { files.print(report.storage(named)) }
-  files.print(report.unused_tiles(game.levels, game.catalog))
-  files.print(report.unresolved_cells(game.levels, game.catalog))
+  for named in game.levels { print(report.storage(named)) }
+  print(report.unused_tiles(game.levels, game.catalog))
+  print(report.unresolved_cells(game.levels, game.catalog))
 }
 
 fn run(command: Command) {
@@ -284,7 +285,7 @@ fn run(command: Command) {
     :rebase(options) => rebase(options)
     :sync(options) => sync(options)
     :show(options) => show(options)
-    :sets(level) => files.print(sets_text.format(files.load_game([level]).catalog))
+    :sets(level) => print(sets_text.format(inputs.load_game([level]).catalog))
     :report(levels) => report_on(levels)
   }
 }
