@@ -4,7 +4,6 @@ import cli
 import io
 import ./changes_text
 import ./failure { Failure, bad_input }
-import ./files
 import ./game { Game, GameError }
 import ./inputs
 import ./layers_text
@@ -13,11 +12,14 @@ import ./printing { print }
 import ./renumbering { Renumbering }
 import ./replacements { Replacements }
 import ./report
+import ./save/all_levels { save_levels }
+import ./save/names { name_in }
+import ./save/one_level { save_level }
 import ./sets_text
 import ./syncing
 
 // These two are the only ways to write a file, and each has claims that protect the inputs.
-claim never uses files except [files.read, files.save_level, files.save_levels]
+claim never uses files except [files.read, save_level, save_levels]
 
 // A save clears away what a killed one left, so no input may come from there.
 claim before io.read(path, _) { inputs.is_leftover(path) returned false }
@@ -74,7 +76,7 @@ Show is cli.Cli { level as "LEVEL" }
 
 fn build(options: Build) {
   // Both inputs are protected from being overwritten.
-  claim before files.save_level(_, out, sources) {
+  claim before save_level(_, out, sources) {
     identical(out, options.out)
       and sources.size == 2
       and identical(sources[0], options.sets)
@@ -83,7 +85,7 @@ fn build(options: Build) {
 
   // The designer is told of the unresolved cells in the level that was saved.
   claim if succeeds {
-    last files.save_level(saved, _, _) returned _
+    last save_level(saved, _, _) returned _
       and last report.unresolved_cells(levels, catalog) returned text
       and levels.size == 1
       and levels[0].level == saved
@@ -94,7 +96,7 @@ fn build(options: Build) {
 
   catalog = inputs.parse_text(options.sets, text => sets_text.parse(text))
   level = inputs.parse_text(options.layers, text => layers_text.parse(text, catalog))
-  files.save_level(level, options.out, [options.sets, options.layers])
+  save_level(level, options.out, [options.sets, options.layers])
   named = NamedLevel { name: options.out.text(), level }
   print(report.storage(named))
   print(report.unresolved_cells([named], catalog))
@@ -120,7 +122,7 @@ fn rebase(options: Rebase) {
   }
 
   // Nothing is saved unless every level was rewritten, and then they're all saved in one go.
-  claim before files.save_levels(levels, folder, overwrite, _) {
+  claim before save_levels(levels, folder, overwrite, _) {
     last Game.rebased returned some(updated)
       and levels == updated.levels
       and identical(folder, options.out)
@@ -128,13 +130,13 @@ fn rebase(options: Rebase) {
   }
 
   // Every input is protected from --overwrite.
-  claim before files.save_levels(_, _, _, inputs) {
+  claim before save_levels(_, _, _, inputs) {
     is_among(options.changes, inputs) and every level in options.levels { is_among(level, inputs) }
   }
 
-  claim never uses files except [files.read, files.save_levels]
-  claim files.save_levels.calls.size <= 1
-  claim if succeeds { files.save_levels returned _ }
+  claim never uses files except [files.read, save_levels]
+  claim save_levels.calls.size <= 1
+  claim if succeeds { save_levels returned _ }
 
   // There's a report, and it's about the updated levels.
   claim if succeeds { print_report returned _ }
@@ -144,7 +146,7 @@ fn rebase(options: Rebase) {
       and game.catalog.sets == updated.catalog.sets
   }
 
-  new_names = options.levels.map(file => files.name_in(options.out, file.text()))
+  new_names = options.levels.map(file => name_in(options.out, file.text()))
   require_distinct(new_names)
 
   game = inputs.load_game(options.levels)
@@ -158,7 +160,7 @@ fn rebase(options: Rebase) {
   }
 
   inputs = [options.changes] + options.levels
-  files.save_levels(updated.levels, options.out, options.overwrite, inputs)
+  save_levels(updated.levels, options.out, options.overwrite, inputs)
   print_report(updated)
 }
 
@@ -184,7 +186,7 @@ fn sync(options: Sync) {
   }
 
   // Nothing is saved unless every level was synced, and then they're all saved in one go.
-  claim before files.save_levels(levels, folder, overwrite, _) {
+  claim before save_levels(levels, folder, overwrite, _) {
     last syncing.sync returned synced
       and levels == synced.game.levels
       and identical(folder, options.out)
@@ -192,15 +194,15 @@ fn sync(options: Sync) {
   }
 
   // Every input is protected from --overwrite.
-  claim before files.save_levels(_, _, _, inputs) {
+  claim before save_levels(_, _, _, inputs) {
     is_among(options.sets, inputs)
       and (every level in options.levels { is_among(level, inputs) })
       and if options.replacements is some(file) { is_among(file, inputs) }
   }
 
-  claim never uses files except [files.read, files.save_levels]
-  claim files.save_levels.calls.size <= 1
-  claim if succeeds { files.save_levels returned _ }
+  claim never uses files except [files.read, save_levels]
+  claim save_levels.calls.size <= 1
+  claim if succeeds { save_levels returned _ }
 
   // There's a report, and it's about the updated levels.
   claim if succeeds { print_report returned _ }
@@ -210,7 +212,7 @@ fn sync(options: Sync) {
       and game.catalog.sets == synced.game.catalog.sets
   }
 
-  new_names = options.levels.map(file => files.name_in(options.out, file.text()))
+  new_names = options.levels.map(file => name_in(options.out, file.text()))
   require_distinct(new_names)
 
   levels = inputs.load_levels(options.levels)
@@ -230,7 +232,7 @@ fn sync(options: Sync) {
 
   var inputs = [options.sets] + options.levels
   if options.replacements is some(file) { inputs.push(file) }
-  files.save_levels(synced.game.levels, options.out, options.overwrite, inputs)
+  save_levels(synced.game.levels, options.out, options.overwrite, inputs)
   print(synced.summary())
   print_report(synced.game)
 }

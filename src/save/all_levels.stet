@@ -1,73 +1,17 @@
-// Writes the user's files, and says which file a failure is about.
+// Saves the levels of a rebase or a sync, and decides whether they may replace what's at `--out`.
 
 import cli
 import file_details
 import io
 import system { Fs }
 import unix { FileControl }
+import ../failure { Failure }
+import ../level { NamedLevel }
 import ./deleting
-import ./failure { Failure }
-import ./level { Level, NamedLevel }
-import ./level_file
+import ./names { file_name, name_in }
+import ./one_level { not_replaced }
 import ./permissions
 import ./stage { Stage }
-
-// Saves a level whole or not at all, unless that would overwrite one of its sources, mix it with
-// the report, or replace anything but a level.
-pub fn save_level(level: Level, out: cli.File, sources: [cli.File]) {
-  claim never uses files except [files.read, io.save]
-  claim before io.save(path, contents, _) {
-    path == out.path()
-      and contents == level_file.encode(level)
-      and every source in sources { io.is_same_file(source.path(), path) returned false }
-  }
-
-  claim before io.save(path, _, _) { build_may_replace(path) }
-  claim io.save.calls.size <= 1
-  claim if succeeds { io.save returned _ }
-
-  {
-    for source in sources {
-      if io.is_same_file(source.path(), out.path()) {
-        fail Failure { reason: :usage, message: "{out.text()}: --out is one of the inputs" }
-      }
-    }
-
-    if receives_report(out) {
-      fail Failure { reason: :usage, message: "{out.text()}: --out is where the report is printed" }
-    }
-
-    // Encoding comes first, to leave the file little time to change between the check and the save.
-    encoded = level_file.encode(level)
-    require_replaceable(out)
-    io.save(out.path(), encoded)
-  } catch io.Error(e) {
-    fail Failure { reason: :write_failed, message: "{out.text()}: {e.reason}" }
-  }
-}
-
-// A device such as /dev/null keeps nothing, so there a level and a report can't spoil each other.
-fn receives_report(out: cli.File) -> Bool {
-  stat = io.stat(out.path()) else return false
-  stat.kind is not :char_device and io.is_same_file(out.path(), "/dev/stdout")
-}
-
-// A regular file may be replaced only if it's empty or begins as a level does. Anything else is
-// left to the save, since reading a pipe or a device could wait forever or use up someone's input.
-fn require_replaceable(out: cli.File) {
-  stat = io.stat(out.path()) else return
-  if stat.kind is not :file { return }
-
-  is_level = deleting.passes_as_level(io.open(out.path()), may_be_empty: true) catch e {
-    fail not_replaced(out, "it can't be read: {e.reason}")
-  }
-
-  if not is_level { fail not_replaced(out, "it isn't a version 1 level file") }
-}
-
-fn not_replaced(out: cli.File, why: Str) -> Failure {
-  Failure { reason: :write_failed, message: "{out.text()}: it wasn't replaced, since {why}" }
-}
 
 // Saves the levels in a new folder, which appears with all of them or not at all. Each file is
 // named by the last part of its level's name. With `overwrite`, it may take the place of a folder
@@ -199,27 +143,7 @@ fn not_saved(folder: cli.File, why: Str) -> Failure {
   Failure { reason: :write_failed, message: "{folder.text()}: {why}" }
 }
 
-// Returns the path that a level will have in the folder that `save_levels` makes.
-pub fn name_in(folder: cli.File, level_name: Str) -> Text {
-  "{folder.text().trim_suffix("/")}/{file_name(level_name)}"
-}
-
-fn file_name(path: Str) -> Str { path.cut_last('/').1 else path }
-
 // ## The terms of the claims
-
-// Whether the system has said that no regular file is there, or else what's been read of it shows
-// that it's empty or begins as a level does.
-spec fn build_may_replace(path: Path) -> Bool {
-  last io.stat(path) returned found
-    and if found is some(stat) and stat.kind is :file {
-      every contents: List<u8> {
-        if io.holds(path.display(), contents) {
-          contents.is_empty() or contents.starts_with("TLVL\u{1}")
-        }
-      }
-    }
-}
 
 spec fn are_outside(inputs: [cli.File], folder: cli.File) -> Bool {
   every input in inputs { is_in(input.path(), folder) returned false }

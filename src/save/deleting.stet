@@ -1,7 +1,7 @@
 // Tells the files that a save may delete from those that it has to keep.
 
 import io
-import ./level_file
+import ../level_file
 
 // An entry of a folder that may not be deleted.
 pub data Kept { name: Text, why: Text }

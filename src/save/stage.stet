@@ -12,8 +12,8 @@ import io
 import system { Disk, Fs, FsError, OpenFile }
 import unix { FileControl, FileInfo }
 import ./deleting
-import ./level { Level }
-import ./level_file
+import ../level { Level }
+import ../level_file
 import ./permissions { Permissions }
 
 // A level, and the name of its file.
