@@ -5,12 +5,10 @@ import file_details
 import io
 import system { Fs }
 import unix { FileControl }
-import ../failure { Failure }
 import ../level { NamedLevel }
 import ./deleting
-import ./names { file_name, name_in }
-import ./one_level { not_replaced }
-import ./permissions
+import ./names { file_name }
+import ./save_error { SaveError }
 import ./stage { Stage }
 
 // Saves the levels in a new folder, which appears with all of them or not at all. Each file is
@@ -75,17 +73,12 @@ pub fn save_levels(levels: [NamedLevel], folder: cli.File, overwrite: Bool, inpu
     staged.close()
   } catch e {
     fail match e {
-      Failure(failure) => failure
-      deleting.Kept(kept) => not_replaced(folder, "{name_in(folder, kept.name)} {kept.why}")
-      permissions.NotKept(lost) => not_replaced(folder, lost.why)
-      stage.Refusal(refused) => not_saved(folder, refused.why)
-      io.Error { reason: :exists, .. } => not_saved(folder, already_exists)
-      io.Error(cause) => not_saved(folder, "{cause.reason}")
+      SaveError(problem) => problem.to_failure(folder)
+      io.Error { reason: :exists, .. } => SaveError.exists.to_failure(folder)
+      io.Error(cause) => SaveError.system(cause.reason).to_failure(folder)
     }
   }
 }
-
-const already_exists = "it already exists, and --out needs a new or empty folder"
 
 fn put_in_place(
   staged: Stage,
@@ -99,9 +92,7 @@ fn put_in_place(
 
   // This comes first either way, so that `overwrite` makes no difference to a new or empty folder.
   if staged.fill(entries) { return }
-  if not overwrite {
-    fail not_saved(folder, "{already_exists}: use --overwrite to replace the levels in it")
-  }
+  if not overwrite { fail SaveError.not_empty }
 
   deleting.require_only_levels(io.Folder.open_to_read(folder.path()))
   require_outside(inputs, folder)
@@ -113,16 +104,12 @@ fn require_outside(inputs: [cli.File], folder: cli.File) {
   claim if succeeds { are_outside(inputs, folder) }
 
   for input in inputs {
-    if is_in(input.path(), folder) {
-      message = "{folder.text()}: --out holds {input.text()}, which is one of the inputs"
-      fail Failure { reason: :usage, message }
-    }
+    if is_in(input.path(), folder) { fail SaveError.holds_input(input.text()) }
   }
 
   report_file = io.stat("/dev/stdout") else return
   if io.list(folder.path()).any(entry => entry.stat.is_same_file(report_file)) {
-    message = "{folder.text()}: --out holds the file that the report is printed to"
-    fail Failure { reason: :usage, message }
+    fail SaveError.holds_report
   }
 }
 
@@ -138,10 +125,6 @@ fn is_in(path: Path, folder: cli.File) -> Bool {
 }
 
 fn path_in(folder: cli.File, name: Str) -> Path { "{folder.path()}/{name}" }
-
-fn not_saved(folder: cli.File, why: Str) -> Failure {
-  Failure { reason: :write_failed, message: "{folder.text()}: {why}" }
-}
 
 // ## The terms of the claims
 

@@ -2,9 +2,7 @@
 
 import io
 import ../level_file
-
-// An entry of a folder that may not be deleted.
-pub data Kept { name: Text, why: Text }
+import ./save_error { SaveError }
 
 pub fn require_only_levels(folder: io.Folder) {
   claim if succeeds { overwrite_may_delete_all(folder) }
@@ -15,8 +13,8 @@ pub fn require_only_levels(folder: io.Folder) {
 pub fn require_deletable(folder: io.Folder, name: Str) {
   claim if succeeds { overwrite_may_delete(folder, name) }
 
-  verdict = why_kept(folder, name) catch e { fail Kept { name, why: unreadable(e) } }
-  if verdict is some(why) { fail Kept { name, why } }
+  verdict = why_kept(folder, name) catch e { fail SaveError.keeps_entry(name, unreadable(e)) }
+  if verdict is some(why) { fail SaveError.keeps_entry(name, why) }
 }
 
 // Says why a folder's entry may not be deleted. Returns none if it may be, or if it has just gone.
@@ -28,7 +26,7 @@ pub fn why_kept(folder: io.Folder, name: Str) -> Text? {
     stat = try folder.stat(name)
     if stat.kind is not :file { return "isn't a regular file" }
     if not passes_as_level(folder.open(name), may_be_empty: name.ends_with(".lvl")) {
-      return "isn't a version 1 level file"
+      return not_a_level
     }
   } catch e {
     if e.reason is :denied { return unreadable(e) }
@@ -38,7 +36,9 @@ pub fn why_kept(folder: io.Folder, name: Str) -> Text? {
   none
 }
 
-fn unreadable(e: io.Error) -> Text { "can't be read: {e.reason}" }
+pub const not_a_level = "isn't a version 1 level file"
+
+pub fn unreadable(e: io.Error) -> Text { "can't be read: {e.reason}" }
 
 // Judges a regular file by its first bytes.
 pub fn passes_as_level(file: io.File, may_be_empty: Bool) -> Bool {

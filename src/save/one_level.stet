@@ -2,10 +2,10 @@
 
 import cli
 import io
-import ../failure { Failure }
 import ../level { Level }
 import ../level_file
 import ./deleting
+import ./save_error { SaveError }
 
 // Saves a level whole or not at all, unless that would overwrite one of its sources, mix it with
 // the report, or replace anything but a level.
@@ -23,21 +23,20 @@ pub fn save_level(level: Level, out: cli.File, sources: [cli.File]) {
 
   {
     for source in sources {
-      if io.is_same_file(source.path(), out.path()) {
-        fail Failure { reason: :usage, message: "{out.text()}: --out is one of the inputs" }
-      }
+      if io.is_same_file(source.path(), out.path()) { fail SaveError.is_input }
     }
 
-    if receives_report(out) {
-      fail Failure { reason: :usage, message: "{out.text()}: --out is where the report is printed" }
-    }
+    if receives_report(out) { fail SaveError.is_report }
 
     // Encoding comes first, to leave the file little time to change between the check and the save.
     encoded = level_file.encode(level)
     require_replaceable(out)
     io.save(out.path(), encoded)
-  } catch io.Error(e) {
-    fail Failure { reason: :write_failed, message: "{out.text()}: {e.reason}" }
+  } catch e {
+    fail match e {
+      SaveError(problem) => problem.to_failure(out)
+      io.Error(cause) => SaveError.system(cause.reason).to_failure(out)
+    }
   }
 }
 
@@ -54,14 +53,10 @@ fn require_replaceable(out: cli.File) {
   if stat.kind is not :file { return }
 
   is_level = deleting.passes_as_level(io.open(out.path()), may_be_empty: true) catch e {
-    fail not_replaced(out, "it can't be read: {e.reason}")
+    fail SaveError.keeps_file(deleting.unreadable(e))
   }
 
-  if not is_level { fail not_replaced(out, "it isn't a version 1 level file") }
-}
-
-pub fn not_replaced(out: cli.File, why: Str) -> Failure {
-  Failure { reason: :write_failed, message: "{out.text()}: it wasn't replaced, since {why}" }
+  if not is_level { fail SaveError.keeps_file(deleting.not_a_level) }
 }
 
 // ## The terms of the claims

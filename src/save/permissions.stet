@@ -3,9 +3,7 @@
 import file_details
 import io
 import unix { FileControl, FileInfo }
-
-// Why the new folder can't stand in for the old one.
-pub data NotKept { why: Text }
+import ./save_error { SaveError }
 
 // All that decides who may use a folder. Its access lists are by the names of their attributes.
 pub data Permissions { user: Int, group: Int, mode: Int, access_lists: Map<Text, List<u8>> }
@@ -22,7 +20,9 @@ pub fn copy_from(from: io.Folder, to: io.Folder) -> Permissions {
   }
 
   (wanted, inherited) = (permissions_of(from), permissions_of(to))
-  if inherited.user != wanted.user { fail NotKept { why: "it belongs to another user" } }
+  if inherited.user != wanted.user {
+    fail SaveError.loses_permissions("it belongs to another user")
+  }
 
   // Someone outside the group can inherit this bit, but would lose it by setting anything.
   if wanted.mode & set_group_id == 0 or inherited != wanted {
@@ -39,14 +39,14 @@ pub fn copy_from(from: io.Folder, to: io.Folder) -> Permissions {
         }
       }
     } catch e {
-      fail NotKept { why: "its permissions can't be kept: {e.reason}" }
+      fail SaveError.loses_permissions("its permissions can't be kept: {e.reason}")
     }
   }
 
   // The system leaves out some changes without saying so.
   require_same(to, wanted)
   if FileControl.check_write_access_in(to.handle, "", false) is :failed(:denied) {
-    fail NotKept { why: "it's write-protected" }
+    fail SaveError.loses_permissions("it's write-protected")
   }
 
   wanted
@@ -67,7 +67,7 @@ pub fn require_same(folder: io.Folder, wanted: Permissions) {
     "access lists"
   }
 
-  fail NotKept { why: "its {part} can't be kept" }
+  fail SaveError.loses_permissions("its {part} can't be kept")
 }
 
 fn permissions_of(folder: io.Folder) -> Permissions {

@@ -15,11 +15,10 @@ import ./deleting
 import ../level { Level }
 import ../level_file
 import ./permissions { Permissions }
+import ./save_error { SaveError }
 
 // A level, and the name of its file.
 pub data Entry { name: Str, level: read Level }
-
-pub data Refusal { why: Text }
 
 pub type Stage {
   out: cli.File,
@@ -41,7 +40,7 @@ const aside = "-old"   // Ends the name of a folder that has made way for the on
 pub fn Stage.open(out: cli.File) -> Stage {
   last_name = out.text().split('/').filter(name => not name.is_empty()).last() else ""
   if last_name is "" | "." | ".." or file_trees.is_unfinished(last_name) {
-    fail io.error(out.path(), :invalid)
+    fail SaveError.invalid_folder_name
   }
 
   parent = match FileInfo.open_parent(out.path(), :manage) {
@@ -50,28 +49,16 @@ pub fn Stage.open(out: cli.File) -> Stage {
   }
 
   target_name = system.raw_name_bytes(last_name)
-  if kind_of(parent, target_name) is some(kind) and kind is not :folder {
-    fail io.error(out.path(), :exists)
-  }
+  if kind_of(parent, target_name) is some(kind) and kind is not :folder { fail SaveError.exists }
 
   name = stage_name(target_name)
   if Fs.mkdir(parent.entry(name), :private_and_owned) is :failed(reason) and reason is not :exists {
     fail error_at(name, reason)
   }
 
-  // The stage and its lock go missing when the run that had them ends.
-  (folder, lock) = {
-    folder = open_in(parent, name)
-    (folder, take_lock(folder))
-  } catch e {
+  (folder, lock) = open_and_lock(parent, name) catch e {
     _ = FileControl.remove_folder_in(parent, name)  // If it's empty.
-    why = match e.reason {
-      :busy | :missing => "another save to it is in progress"
-      :denied | :not_folder => "{system.decode_file_name(name)} is in the way: {e.reason}"
-      else => "{e.reason}"
-    }
-
-    fail Refusal { why }
+    fail e
   }
 
   Stage { out, parent, target_name, name, folder, lock }
@@ -84,14 +71,29 @@ fn stage_name(target_name: [u8]) -> List<u8> {
   concat([".", target_name[..222], ".{fnv.hash_64(target_name).hex(16)}.saving~"])
 }
 
+fn open_and_lock(parent: OpenFile, name: [u8]) -> (io.Folder, io.File) {
+  {
+    folder = open_in(parent, name)
+    (folder, take_lock(folder))
+  } catch io.Error(e) {
+    fail match e.reason {
+      // The stage and its lock go missing when the run that had them ends.
+      :busy | :missing => SaveError.in_progress
+      :denied | :not_folder => SaveError.stage_in_the_way(system.decode_file_name(name), e.reason)
+      else => SaveError.system(e.reason)
+    }
+  }
+}
+
 fn take_lock(folder: io.Folder) -> io.File {
   lock = folder.open_to_write(lock_name, mode: 0o600, durable: false)
   if Disk.lock(lock.handle, system.in_use_byte, 1, :exclusive) is :failed(reason) {
     fail lock.error(reason)
   }
 
-  current = folder.stat(lock_name) else fail lock.error(:missing)
-  if not current.is_same_file(lock.stat()) { fail lock.error(:busy) }
+  // Another run may have removed or replaced the file between our opening it and locking it.
+  current = folder.stat(lock_name) else fail SaveError.in_progress
+  if not current.is_same_file(lock.stat()) { fail SaveError.in_progress }
   lock
 }
 
@@ -169,7 +171,7 @@ fn Stage.write(self, entries: [Entry]) {
   new = @folder.subfolder(draft)
   for entry in entries {
     if entry.name.char_list().any(char => char is '\u{0}'..='\u{1f}' | '\u{7f}'..='\u{9f}') {
-      fail Refusal { why: "a level's file name contains a control character" }
+      fail SaveError.control_character
     }
 
     file = new.create_new(entry.name, replacing: none)
@@ -312,8 +314,7 @@ fn Stage.put_back(self, from: io.Folder, name: Str) {
 pub fn Stage.close(self) {
   @clear() catch e {
     if not @has_nothing_to_keep() {
-      hidden = system.decode_file_name(@name)
-      fail Refusal { why: "some of what was in it is left in {hidden}, beside it: {e.reason}" }
+      fail SaveError.left_in_stage(system.decode_file_name(@name), e.reason)
     }
   }
 
