@@ -3,6 +3,10 @@
 // The levels are written in a stage, which is a private, locked folder beside `--out`. A swap then
 // leaves the old folder in the stage. Another program may have saved something in it at any moment,
 // so it's never removed whole, as std/file_trees would: each entry is deleted or moved back.
+//
+// A save calls `open`, `clear`, `fill`, `replace` if the folder wasn't empty, and `close`. This
+// file makes, locks and removes the stage. `fill` and `replace` are in stage_saving.stet, and
+// `clear` is in stage_clearing.stet, which lists what a killed run can leave.
 
 part stage_saving, stage_clearing
 
@@ -25,9 +29,9 @@ pub data Entry { name: Str, level: read Level }
 
 pub type Stage {
   out: cli.File,
-  parent: OpenFile,
-  target_name: List<u8>,
-  name: List<u8>,
+  parent: OpenFile,       // The folder that has both `--out` and the stage.
+  target_name: List<u8>,  // The name of `--out` there.
+  name: List<u8>,         // The stage's name there.
   folder: io.Folder,
   lock: io.File,
 }
@@ -69,12 +73,18 @@ pub fn Stage.open(out: cli.File) -> Stage {
   Stage { out, parent, target_name, name, folder, lock }
 }
 
-// The limits allow only the names that std's own saves use beside `--out`.
+// The runtime lets us make only the names that std's own saves use beside `--out`, so both of these
+// forms are copied from std. That includes where a long name is cut: one byte more or less, and the
+// name is denied. std doesn't document the long form, but test/overwrite.sh notices if it changes.
 fn stage_name(target_name: [u8]) -> List<u8> {
   usual = concat([".partial-tree-of-", target_name])
-  if usual.size <= 255 { return usual }
-  concat([".", target_name[..222], ".{fnv.hash_64(target_name).hex(16)}.saving~"])
+  if usual.size <= max_name_bytes { return usual }
+  hash = fnv.hash_64(target_name).hex(16)
+  concat([".", target_name[..bytes_that_std_keeps], ".{hash}.saving~"])
 }
+
+const max_name_bytes = 255  // The longest name that a folder's entry can have.
+const bytes_that_std_keeps = 222
 
 fn open_and_lock(parent: OpenFile, name: [u8]) -> (io.Folder, io.File) {
   {

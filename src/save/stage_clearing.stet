@@ -1,19 +1,40 @@
 // Empties the stage, without losing anything that another program saved.
+//
+// A run clears the stage when it starts and when it ends. Beside the lock, this is what it may
+// find, from its own work or from a run that was killed:
+//
+//   draft                Levels that were being written. It's deleted whole.
+//   spare and spare-old  Half of a swap on a disk that can't swap, so `--out` is missing.
+//                        spare-old was `--out`, and goes back there. spare is then as below.
+//   spare or spare-old   The new levels before a swap, or the old folder after it. There's no
+//                        telling which, so its entries are judged one by one.
+//   taken                Entries that weren't judged yet, or that had no `--out` to go back to.
+//
+// An earlier version of the program had other names for spare and spare-old. So a folder of any
+// unknown name is treated as spare is, and any name with -old after it as spare-old is.
 
 part of stage
 
-// Empties the stage of what this run or a killed one has left there. Levels are deleted, and
-// anything else is moved to `--out`.
+// Deletes the levels in the stage, and moves anything else to `--out`.
 pub fn Stage.clear(self) {
   @remove_draft()
+  @undo_half_swap()
+  @remove_old_folders()
+}
 
-  // The run was stopped between two folders, on a disk that can't swap.
+fn Stage.remove_draft(self) { @folder.remove_tree(draft, durable: false) }
+
+fn Stage.undo_half_swap(self) {
   for name in @subfolders() {
     if name.strip_suffix(aside) is some(other) and @folder.exists(other) {
       rename_new(@folder.handle, system.raw_name_bytes(name), @parent, @target_name)
     }
   }
+}
 
+// A program that has an old folder open can add to it until it's gone, or replace a level there
+// just after that was judged. So each entry is moved to `taken` first, and is judged there.
+fn Stage.remove_old_folders(self) {
   names = @subfolders()
   if names.is_empty() { return }
 
@@ -21,35 +42,40 @@ pub fn Stage.clear(self) {
   @make_durable()
   @folder.make_folders(taken, mode: 0o700)
   old_folders = names.filter(name => name != taken)
-  for name in old_folders { @take_entries(name) }
-  @settle()
+  @drain(old_folders)
+  @remove_drained(old_folders)
+  _ = @folder.remove_folder_if_empty(taken, durable: false)
+}
 
-  // A program that has a folder open can add to it until it's gone, so this has to be quick.
+// Settles what the folders hold while they're still there, so that each kept entry is durable in
+// its new place before its old one goes. This is slow, and more may arrive meanwhile.
+fn Stage.drain(self, old_folders: [Text]) {
+  for name in old_folders { @take_entries(name) }
+  @settle_taken()
+}
+
+// Removes the folders, and only then settles what arrived in them during `drain`. Settling it first
+// would give a busy program the time to add more, again and again.
+fn Stage.remove_drained(self, old_folders: [Text]) {
   for name in old_folders {
     while not @folder.remove_folder_if_empty(name, durable: false) { @take_entries(name) }
   }
 
-  @settle()
-  _ = @folder.remove_folder_if_empty(taken, durable: false)
+  @settle_taken()
 }
 
-fn Stage.remove_draft(self) { @folder.remove_tree(draft, durable: false) }
-
-fn Stage.take_entries(self, name: Str) {
-  (from, into) = (@folder.subfolder(name), @folder.subfolder(taken))
+// Moves an old folder's entries to `taken`, which is settled first if it has one of the same name.
+fn Stage.take_entries(self, old_folder: Str) {
+  (from, into) = (@folder.subfolder(old_folder), @folder.subfolder(taken))
   for entry in from.list_names() {
     raw = system.raw_name_bytes(entry)
-    if into.exists(entry) { @settle() }
+    if into.exists(entry) { @settle_taken() }
     rename_new(from.handle, raw, into.handle, raw) catch io.Error { reason: :missing, .. } {}
   }
 }
 
-fn Stage.subfolders(self) -> List<Text> {
-  @folder.list().filter(entry => entry.stat.kind is :folder).map(entry => copy entry.name)
-}
-
 // Deletes the levels that were taken, and moves the rest to `--out`, if that has been made.
-fn Stage.settle(self) {
+fn Stage.settle_taken(self) {
   folder = @folder.subfolder(taken)
   for name in folder.list_names() {
     if not remove_if_level(folder, name) and @has_target() { @put_back(folder, name) }
@@ -68,6 +94,9 @@ fn remove_if_level(folder: io.Folder, name: Str) -> Bool {
   true
 }
 
+// A name is cut to this, so that a dot and any number still fit in `max_name_bytes`.
+const max_bytes_before_number = 230
+
 // Moves an entry to `--out`, under another name if its own has been taken meanwhile.
 fn Stage.put_back(self, from: io.Folder, name: Str) {
   var new_name = Text(name), attempts = 0
@@ -79,7 +108,7 @@ fn Stage.put_back(self, from: io.Folder, name: Str) {
       into: @target(),
     ) catch io.Error { reason: :exists, .. } {
       attempts += 1
-      new_name = "{name.first_bytes(230)}.{attempts}"
+      new_name = "{name.first_bytes(max_bytes_before_number)}.{attempts}"
       continue
     }
 
@@ -93,6 +122,7 @@ fn Stage.put_back(self, from: io.Folder, name: Str) {
   }
 }
 
+// Whether the stage is known to hold only levels, and no folder that may have to go back whole.
 fn Stage.has_nothing_to_keep(self) -> Bool {
   {
     for name in @subfolders().filter(name => name != draft) {
@@ -104,4 +134,8 @@ fn Stage.has_nothing_to_keep(self) -> Bool {
   }
 
   true
+}
+
+fn Stage.subfolders(self) -> List<Text> {
+  @folder.list().filter(entry => entry.stat.kind is :folder).map(entry => copy entry.name)
 }
