@@ -62,10 +62,9 @@ pub fn save_levels(levels: [NamedLevel], folder: cli.File, overwrite: Bool, inpu
   claim after Stage.open(_) returned _ { Stage.close called }
   claim if succeeds { Stage.close returned _ }
 
-  entries = levels.map(named => stage.Entry { name: file_name(named.name), level: named.level })
   {
     staged = Stage.open(folder)
-    put_in_place(staged, entries, folder, overwrite, inputs) catch e {
+    put_in_place(staged, levels, folder, overwrite, inputs) catch e {
       staged.close()
       fail e
     }
@@ -82,7 +81,7 @@ pub fn save_levels(levels: [NamedLevel], folder: cli.File, overwrite: Bool, inpu
 
 fn put_in_place(
   staged: Stage,
-  entries: [stage.Entry],
+  levels: [NamedLevel],
   folder: cli.File,
   overwrite: Bool,
   inputs: [cli.File],
@@ -91,12 +90,12 @@ fn put_in_place(
   staged.clear()
 
   // This comes first either way, so that `overwrite` makes no difference to a new or empty folder.
-  if staged.fill(entries) { return }
+  if staged.fill(levels) { return }
   if not overwrite { fail SaveError.not_empty }
 
   deleting.require_only_levels(io.Folder.open_to_read(folder.path()))
   require_outside(inputs, folder)
-  staged.replace(entries)
+  staged.replace(levels)
 }
 
 // Replacing the folder mustn't delete an input, or an empty .lvl that a shell made for the report.

@@ -18,14 +18,12 @@ import io
 import system { Disk, Fs, OpenFile }
 import unix { FileControl, FileInfo }
 import ./deleting
-import ../level { Level }
+import ../level { NamedLevel }
 import ../level_file
 import ./handles { error_at, kind_of, open_in, rename_new }
+import ./names { checked_file_name, file_name }
 import ./permissions { Permissions }
 import ./save_error { SaveError }
-
-// A level, and the name of its file.
-pub data Entry { name: Str, level: read Level }
 
 pub type Stage {
   out: cli.File,

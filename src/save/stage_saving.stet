@@ -3,19 +3,19 @@
 part of stage
 
 // Saves the levels if `--out` is new or empty, and otherwise returns false.
-pub fn Stage.fill(self, entries: [Entry]) -> Bool {
+pub fn Stage.fill(self, levels: [NamedLevel]) -> Bool {
   claim never uses FileControl.swap_in
   claim before Fs.rename(_, _) { has_kept_permissions() }
 
   is_new = not @has_target()
   if is_new {
     @folder.make_folders(draft, durable: false)
-    @write(entries)
+    @write(levels)
   } else {
     names = @target().list_names() catch io.Error { reason: :denied, .. } { return false }
     if not names.is_empty() { return false }
     wanted = @make_draft_like_target()
-    @write(entries)
+    @write(levels)
     permissions.require_same(@target(), wanted)
   }
 
@@ -39,17 +39,17 @@ fn Stage.rename_spare(self, is_new: Bool) {
 }
 
 // Saves the levels in place of a folder that holds only levels.
-pub fn Stage.replace(self, entries: [Entry]) {
+pub fn Stage.replace(self, levels: [NamedLevel]) {
   claim before Stage.swap(_) { Stage.swap called or has_kept_permissions() }
 
   wanted = @make_draft_like_target()
-  @write(entries)
+  @write(levels)
 
   // Writing the levels takes time, in which the old folder may have changed.
   deleting.require_only_levels(@target())
   permissions.require_same(@target(), wanted)
   @swap()
-  @require_harmless_swap(entries, wanted) catch e {
+  @require_harmless_swap(levels, wanted) catch e {
     @swap()
     fail e
   }
@@ -65,18 +65,9 @@ fn Stage.make_draft_like_target(self) -> Permissions {
 }
 
 // Fills the draft, which becomes the spare folder only once its levels are safely on the disk.
-fn Stage.write(self, entries: [Entry]) {
+fn Stage.write(self, levels: [NamedLevel]) {
   new = @folder.subfolder(draft)
-  for entry in entries {
-    if entry.name.char_list().any(char => char is '\u{0}'..='\u{1f}' | '\u{7f}'..='\u{9f}') {
-      fail SaveError.control_character
-    }
-
-    file = new.create_new(entry.name, replacing: none)
-    file.write_at(0, level_file.encode(entry.level))
-    file.close()
-  }
-
+  for named in levels { write_level(new, named) }
   new.sync_tree()
   rename_new(@folder.handle, draft, @folder.handle, spare)
 
@@ -84,6 +75,13 @@ fn Stage.write(self, entries: [Entry]) {
   @make_durable()
 }
 
+fn write_level(folder: io.Folder, named: NamedLevel) {
+  file = folder.create_new(checked_file_name(named.name), replacing: none)
+  file.write_at(0, level_file.encode(named.level))
+  file.close()
+}
+
+// Exchanges the spare folder with `--out`. If the disk can't, that takes three renames.
 fn Stage.swap(self) {
   match FileControl.swap_in(@folder.handle, spare, @parent, @target_name) {
     :done => {}
@@ -98,10 +96,10 @@ fn Stage.swap(self) {
 
 // Whatever arrived just before the swap will be moved to the new folder. But that can't be done if
 // a new level has its name, and a subfolder can't be moved by someone who may not write it.
-fn Stage.require_harmless_swap(self, entries: [Entry], wanted: Permissions) {
+fn Stage.require_harmless_swap(self, levels: [NamedLevel], wanted: Permissions) {
   old_folder = @folder.subfolder(spare)
   permissions.require_same(old_folder, wanted)
-  new_names = Set.of(entries.map(entry => Text(entry.name)))
+  new_names = Set.of(levels.map(named => Text(file_name(named.name))))
   for entry in old_folder.list() {
     if entry.stat.kind is :folder or new_names.has(entry.name) {
       deleting.require_deletable(old_folder, entry.name)
