@@ -25,61 +25,51 @@ None.
 10. No run changes who may read or write FOLDER.
 
 ## Other rules
-- An unresolved cell is one whose number is past the last tile of the last set. It's reported, and
-  it doesn't stop a build, a rebase or a sync, so long as its new number fits.
-- Tiles go by names that are unique across all the sets.
-- Levels that are rebased or reported on together must have the same sets. A level has no revision
-  number, so one that missed a rebase is refused only if that rebase changed the sets. The
-  refusal suggests `sync`, which takes levels with any sets.
-- `build` accepts a number that names a tile, with no warning, since editors export numbers.
-- Lists of tens of thousands of changes aren't expected, so a list's time may grow as lines times
-  tiles.
-- Number 0 shows nothing, whatever its flips. If it has flips, it's kept and stored like any
-  occupied cell, and it isn't reported as unresolved.
+### Names and text
 - Names are compared byte for byte, so `Grass` and `grass` are different tiles.
 - A name may use the letters, digits and accents of any script. Other spaces, symbols and invisible
-  characters are refused in the text files. A level file that has one in a name is still read, and
-  the way to rename it is to edit what `sets` and `show` print, and `build` that.
+  characters are refused in the text files, so no change or replacement can name a tile that has
+  one. A level file with such a name is still read, and the way to rename it is to edit what `sets`
+  and `show` print, and `build` that.
 - Sets have different names from one another, and so do the layers in a level's text. A level file
   with two layers of one name is still read. A set may be empty, and a level may have no layers.
 - A no-break space, or any other from outside ASCII, doesn't count as the space before a comment.
+
+### Levels and changes
+- Number 0 shows nothing, whatever its flips. If it has flips, it's kept and stored like any
+  occupied cell, and it isn't reported as unresolved.
+- A level file that stores a layer in its larger form is refused as damaged.
 - A tile can't be replaced by itself, even mirrored, since running that list twice would undo it.
 - In a rebase, a tile that's added under the name of a removed one is a new tile, and gets none of
-  its cells. A sync goes only by names, and takes the two for the same tile.
-- A sync counts a cell of a missing tile as replaced, even if its number ends up the same.
+  its cells.
 - Of several faults in a replacements file, one is reported. For a tile that's replaced twice,
   that's the later line. For a chain that goes wrong, it's a line of the loop, or the line that
   names the unknown tile, and never one that only leads there.
-- A replacements file can't name a tile whose name the text files refuse, so a level that shows such
-  a tile has to have it renamed before it can be synced.
-- "Still used" and "unused" go by the levels on the command line, and no others.
-- Updated levels keep their file names, so two levels with the same file name can't be rebased
-  or synced together. The folder that's to hold the `--out` folder has to exist.
-- A rebase or a sync refuses an `--out` that's `.` or a link, even to an empty folder, and a level
-  whose file name has a control character.
-- `--overwrite` refuses a mistake in an input first (exit 1), then an entry of FOLDER that it may
-  not delete (3), and then a FOLDER that holds an input or the file that the report is printed to
-  (2). An input may have a hard link in FOLDER, since it doesn't lose anything by that.
-- Even if it's empty, a FOLDER is refused (exit 3) if it's another user's, if the user may not write
-  it, or if it's in a group that they can't give a new folder, whatever that group's rights. Those
-  refusals come last. So does that of a FOLDER whose permissions change during the run.
-- FOLDER's extended attributes aren't kept, apart from its access lists.
-- Only a lowercase `.lvl` lets `--overwrite` delete an empty file.
-- The refusal of an `--out` that's a file or a link doesn't suggest `--overwrite`.
 - A level that's named twice in a `report` has its unresolved cells listed and counted twice.
+
+### Saving
 - `build` refuses a mistake in a source first (exit 1), then an `--out` that's one of its sources or
   the file or pipe that the report is printed to (2), and then a file that it may not replace (3).
-- `build` doesn't replace a level in another version of the format, or an empty file that it can't
-  read.
-- A killed rebase or sync leaves a hidden folder, `.partial-tree-of-NAME`, beside `--out`. The next
-  one to that `--out` deletes the levels in it, so every command refuses an input that's inside it.
-  For a NAME of over 238 bytes, the folder is `.NAME.HASH.saving~`, with NAME cut short.
-- Anything else in that hidden folder goes back to FOLDER before FOLDER is checked, with or without
-  `--overwrite`. If FOLDER is missing, it goes in after the levels. If it can't be moved, the run
-  says where it is and exits with 3, though the levels may have been written.
+- A rebase or a sync refuses a mistake in an input first (1), then an entry of FOLDER that it may
+  not delete (3), then a FOLDER that holds an input or the report (2), then one whose permissions
+  can't be kept (3), and last a level whose file name has a control character (3).
+- Two levels with the same file name can't be rebased or synced together. The folder that's to hold
+  FOLDER has to exist.
+- An input may have a hard link in FOLDER, since it doesn't lose anything by that.
+- Even if it's empty, a FOLDER is refused if it's another user's, if the user may not write it, or
+  if its permissions change during the run. Its extended attributes aren't kept, apart from its
+  access lists.
+- Only a lowercase `.lvl` lets `--overwrite` delete an empty file. A file is judged by what it holds
+  when it's deleted, so one that another program has opened, but not yet written, counts as empty.
+
+### Late files and killed runs
 - A late file with the name of one of the run's levels stops the run, if it arrived before the swap.
   The new levels may then have been in FOLDER for a moment.
-- A file is judged by what it holds when it's deleted, so a `.lvl` file that another program has
-  opened, but not yet written, counts as empty.
 - An overwrite waits for a program that keeps adding files to the old folder without a pause.
-- A level file that stores a layer in its larger form is refused as damaged.
+- Old levels stay in the hidden folder if a run is killed, or, with no message, if they can't be
+  deleted. The next run to FOLDER deletes them, so every command refuses an input that's in there.
+- Anything else in the hidden folder goes back to FOLDER before FOLDER is checked, with or without
+  `--overwrite`. If FOLDER is missing, it goes in after the levels. If it can't be moved, the run
+  says where it is and exits with 3.
+- If FOLDER's NAME has over 238 bytes, the hidden folder is `.NAME.HASH.saving~`, with NAME cut
+  short.
