@@ -31,7 +31,7 @@ pub type Stage {
   target_name: List<u8>,  // The name of `--out` there.
   name: List<u8>,         // The stage's name there.
   folder: io.Folder,
-  lock: io.File,
+  lock: io.File,  // Keeps other runs out for as long as it's open.
 }
 
 // The names in a stage. Any folder there but the draft may hold another program's files.
